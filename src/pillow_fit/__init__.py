@@ -1,0 +1,1 @@
+"""Fits one weight per snow pillow to an archive of paired readings."""

@@ -1,0 +1,92 @@
+"""Reads the archive: CSV files with a row for each visit to the course, and a column for each pillow."""
+import csv
+import datetime
+import os
+import re
+import string
+from dataclasses import dataclass
+from decimal import Decimal
+from fractions import Fraction
+
+# A number has the same form and range here as in a day's readings.
+NUMBER = re.compile(r"[+-]?([0-9]+\.?[0-9]*|\.[0-9]+)([eE][+-]?[0-9]{1,3})?")
+MAX_HUNDREDTHS = 2**63 - 1
+
+
+class ArchiveError(Exception):
+    """A fault in the archive, worded for the surveyor."""
+
+
+@dataclass
+class Visit:
+    """One day's readings, in hundredths. A reading that's missing or bad is None."""
+
+    course: int | None
+    pillows: dict[str, int | None]
+
+
+def read(folder):
+    """Returns the visits in all of the folder's .csv files."""
+    try:
+        names = sorted(os.listdir(folder))
+    except OSError as error:
+        raise ArchiveError(error.strerror) from error
+
+    visits = {}
+    for name in names:
+        if name.lower().endswith(".csv") and not name.startswith("."):
+            add_file(visits, folder, name)
+    return list(visits.values())
+
+
+def add_file(visits, folder, name):
+    shown = os.fsencode(name).decode(errors="replace")
+    try:
+        with open(os.path.join(folder, name), encoding="utf-8-sig", newline="") as file:
+            reader = csv.reader(file, strict=True)
+            add_rows(visits, reader)
+    except OSError as error:
+        raise ArchiveError(f"{shown}: {error.strerror}") from error
+    except UnicodeDecodeError as error:
+        raise ArchiveError(f"{shown}: it isn't UTF-8") from error
+    except (ArchiveError, csv.Error) as error:
+        raise ArchiveError(f"{shown}: line {reader.line_num}: {error}") from error
+
+
+def add_rows(visits, reader):
+    trimmed = ([cell.strip(string.whitespace) for cell in row] for row in reader)
+    rows = (row for row in trimmed if any(row))
+    header = next(rows, None)
+    if header is None:
+        return
+    if "date" not in header or "course" not in header:
+        raise ArchiveError("the header needs the columns date and course")
+    if "" in header or len(set(header)) != len(header):
+        raise ArchiveError("each column needs a name of its own")
+
+    for row in rows:
+        if len(row) != len(header):
+            raise ArchiveError(f"expected {len(header)} cells, but found {len(row)}")
+        cells = dict(zip(header, row))
+        date = parse_date(cells.pop("date"))
+        if date in visits:
+            raise ArchiveError(f"the visit of {date} is in the archive twice")
+        readings = {column: parse_reading(column, cell) for column, cell in cells.items()}
+        visits[date] = Visit(course=readings.pop("course"), pillows=readings)
+
+
+def parse_date(cell):
+    try:
+        return datetime.date.fromisoformat(cell)
+    except ValueError as error:
+        raise ArchiveError("the date must be a real one, written as 2026-02-01") from error
+
+
+def parse_reading(column, cell):
+    if cell in ("", "bad"):
+        return None
+    if NUMBER.fullmatch(cell):
+        hundredths = Fraction(Decimal(cell)) * 100  # Fraction alone raises an error on very long text.
+        if hundredths.denominator == 1 and 0 <= hundredths <= MAX_HUNDREDTHS:
+            return int(hundredths)
+    raise ArchiveError(f"{column} must be a number from 0 up with at most two decimals, bad or blank")

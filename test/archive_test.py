@@ -1,0 +1,78 @@
+#!/usr/bin/env python3
+"""Tests how the Python module reads an archive."""
+import os
+import sys
+import tempfile
+import unittest
+from pathlib import Path
+
+sys.dont_write_bytecode = True
+sys.path.insert(0, str(Path(__file__).resolve().parent.parent / "src"))
+
+from pillow_fit import archive
+from pillow_fit.archive import ArchiveError, Visit
+
+HEADER = b"date,course,a\n"
+
+
+def read(files):
+    with tempfile.TemporaryDirectory() as folder:
+        for name, contents in files.items():
+            Path(folder, name).write_bytes(contents)
+        return archive.read(folder)
+
+
+class ArchiveTest(unittest.TestCase):
+    def assert_refused(self, files, message):
+        with self.assertRaises(ArchiveError) as caught:
+            read(files)
+        self.assertEqual(str(caught.exception), message)
+
+    def test_each_file_has_its_own_columns(self):
+        files = {
+            "2025.csv": b"date,course,a,b\n2025-02-01,10.5,bad,0\n2025-03-01,,1.15,\n",
+            "2026.CSV": b'\xef\xbb\xbfb, course ,date,"c, upper"\r\n.5, 1e1 ,2026-02-01,2.500\r\n,,,\r\n\r\n',
+        }
+        self.assertEqual(
+            read(files),
+            [
+                Visit(1050, {"a": None, "b": 0}),
+                Visit(None, {"a": 115, "b": None}),
+                Visit(1000, {"b": 50, "c, upper": 250}),
+            ],
+        )
+
+    def test_other_files_are_ignored(self):
+        self.assertEqual(read({"notes.txt": b"\xff", "._2025.csv": b"\xff", "empty.csv": b""}), [])
+
+    def test_a_value_that_cannot_be_a_water_equivalent_is_refused(self):
+        message = "x.csv: line 2: a must be a number from 0 up with at most two decimals, bad or blank"
+        for cell in ["-0.01", "1.234", "nan", "inf", "1/2", "1_0", "BAD", "92233720368547758.08", "9" * 5000]:
+            with self.subTest(cell[:30]):
+                self.assert_refused({"x.csv": HEADER + f"2025-02-01,1,{cell}\n".encode()}, message)
+
+    def test_a_copied_file_does_not_count_twice(self):
+        contents = HEADER + b"2025-02-01,1,1\n"
+        message = "y.csv: line 2: the visit of 2025-02-01 is in the archive twice"
+        self.assert_refused({"x.csv": contents, "y.csv": contents}, message)
+
+    def test_a_damaged_file_is_refused(self):
+        for contents, message in [
+            (b"date,a\n", "line 1: the header needs the columns date and course"),
+            (b"date,course,a,a\n", "line 1: each column needs a name of its own"),
+            (b"date,course,a,\n", "line 1: each column needs a name of its own"),
+            (HEADER + b"2025-02-01,1\n", "line 2: expected 3 cells, but found 2"),
+            (HEADER + b"2025-02-30,1,1\n", "line 2: the date must be a real one, written as 2026-02-01"),
+            (HEADER + b'2025-02-01,1,"1\n', "line 2: unexpected end of data"),
+            (HEADER + b"\xff", "it isn't UTF-8"),
+        ]:
+            with self.subTest(message):
+                self.assert_refused({"x.csv": contents}, f"x.csv: {message}")
+
+    def test_a_name_that_is_not_utf8_can_be_reported(self):
+        message = "\ufffd.csv: line 1: the header needs the columns date and course"
+        self.assert_refused({os.fsdecode(b"\xff.csv"): b"a\n"}, message)
+
+
+if __name__ == "__main__":
+    unittest.main()
