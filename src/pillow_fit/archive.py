@@ -39,6 +39,19 @@ def read(folder):
     return list(visits.values())
 
 
+def paired(visits):
+    """Returns the pillows that were ever paired with the course, sorted, and the visits that have them all."""
+    measured = [visit for visit in visits if visit.course is not None]
+    pillows = {pillow for visit in measured for pillow, reading in visit.pillows.items() if reading is not None}
+    if not pillows:
+        raise ArchiveError("no .csv file has a visit with good readings of the course and a pillow")
+
+    complete = [visit for visit in measured if all(visit.pillows.get(pillow) is not None for pillow in pillows)]
+    if not complete:
+        raise ArchiveError("no visit has a good reading from every pillow, so remove a pillow's column")
+    return sorted(pillows), complete
+
+
 def add_file(visits, folder, name):
     shown = os.fsencode(name).decode(errors="replace")
     try:

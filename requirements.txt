@@ -1,0 +1,2 @@
+# The module uses only Python's standard library.
+# files: src/pillow_fit

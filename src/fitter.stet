@@ -1,0 +1,32 @@
+// Gets the weights from the Python module. fitter.py answers the port.
+import grants
+import ./weights { Weight, are_valid }
+
+// Of the archive's `visits`, the weights were fitted on `visits_used`.
+pub data Fit { weights: List<Weight>, visits: Size, visits_used: Size }
+
+// The archive can't be read, or has too little in it.
+pub data BadArchive { message: Text }
+
+// The module's answer was refused, or it gave none.
+pub data NoValidWeights {}
+
+pub port Fitter {
+  fit(archive: grants.Readable) readonly within forever -> ok(Fit) | failed(BadArchive)
+    guarded claim if result is :ok(answer) { are_valid(answer.weights) }
+}
+
+pub fn fit(archive: grants.Readable) -> Fit {
+  // Whatever the module does, no other weights get past this function.
+  claim if succeeds {
+    result.weights.all(weight => weight.parts >= 0)
+      and result.weights.sum(weight => weight.parts) == 10_000
+  }
+
+  match Fitter.fit(archive) {
+    :ok(answer) => answer
+    :failed(problem) => fail problem
+    :malformed => fail NoValidWeights {}
+    :timed_out | :canceled => fail NoAnswer {}
+  }
+}

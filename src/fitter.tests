@@ -1,0 +1,35 @@
+// These tests call the real Python module, in its sandbox.
+
+test "the weights are fitted on the visits that have every reading" {
+  expect fit(grants.readable("testdata/gaps")) == Fit {
+    weights: [
+      Weight { pillow: "a", parts: 7000 },
+      Weight { pillow: "b", parts: 3000 },
+      Weight { pillow: "dead", parts: 0 },
+    ],
+    visits: 5,
+    visits_used: 2,
+  }
+}
+
+test "an archive with nothing to fit on is refused" {
+  expect fit(grants.readable("testdata/no_pairs")) fails BadArchive {
+    message: "no .csv file has a visit with good readings of the course and a pillow",
+  }
+
+  expect fit(grants.readable("testdata/no_overlap")) fails BadArchive {
+    message: "no visit has a good reading from every pillow, so remove a pillow's column",
+  }
+}
+
+test "a damaged archive is refused, with the file and the line" {
+  expect fit(grants.readable("testdata/damaged")) fails BadArchive {
+    message: "visits.csv: line 2: a must be a number from 0 up with at most two decimals, bad or blank",
+  }
+}
+
+// An answer that breaks the guarded claim arrives as :malformed. A fake isn't allowed to give one.
+test "a malformed answer gives no weights" {
+  Fitter.fit.answer_next(:malformed)
+  expect fit(grants.readable("testdata/gaps")) fails NoValidWeights {}
+}
