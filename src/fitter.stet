@@ -1,5 +1,6 @@
 // Gets the weights from the Python module. fitter.py answers the port.
 import grants
+import tasks
 import ./weights { Weight, are_valid }
 
 // Of the archive's `visits`, the weights were fitted on `visits_used`.
@@ -23,7 +24,9 @@ pub fn fit(archive: grants.Readable) -> Fit {
       and result.weights.sum(weight => weight.parts) == 10_000
   }
 
-  match Fitter.fit(archive) {
+  // An answer that breaks the guarded claim is a panic, and so is a crash in Python.
+  reply = tasks.isolated(() => Fitter.fit(archive)) catch _ { fail NoValidWeights {} }
+  match reply {
     :ok(answer) => answer
     :failed(problem) => fail problem
     :malformed => fail NoValidWeights {}

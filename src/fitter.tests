@@ -28,7 +28,7 @@ test "a damaged archive is refused, with the file and the line" {
   }
 }
 
-// An answer that breaks the guarded claim arrives as :malformed. A fake isn't allowed to give one.
+// A fake isn't allowed to break the guarded claim, so test/faulty_module_test.py tries that.
 test "a malformed answer gives no weights" {
   Fitter.fit.answer_next(:malformed)
   expect fit(grants.readable("testdata/gaps")) fails NoValidWeights {}

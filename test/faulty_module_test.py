@@ -1,0 +1,77 @@
+#!/usr/bin/env python3
+"""Runs a copy of the built program with faulty code in place of its Python module."""
+import os
+import shutil
+import subprocess
+import textwrap
+import unittest
+from pathlib import Path
+
+REFUSAL = "snow-course: the Python module didn't give weights that are nonnegative and add up to 10,000"
+
+
+def setUpModule():
+    program = os.environ["PROGRAM"]
+    shutil.copy(program, "copy")
+    shutil.copytree(f"{program}.foreign", "copy.foreign", symlinks=True)
+    Path("archive").mkdir()
+    Path("archive/visits.csv").write_text("date,course,a\n")
+    Path("day.csv").write_text("pillow,swe,flag\na,100,\nb,200,\nc,300,\n")
+    Path("private.txt").write_text("not for Python")
+    Path("archive/link.csv").symlink_to("../private.txt")
+
+
+def run_with_module(body):
+    [glue] = Path("copy.foreign").glob("**/fitter.py")
+    shutil.rmtree(glue.parent / "__pycache__", ignore_errors=True)
+    glue.write_text(f"import os\nfrom stet import *\ndef fit(folder):\n{textwrap.indent(body, '    ')}\n")
+    command = ["./copy", "--archive", "archive", "day.csv"]
+    return subprocess.run(command, capture_output=True, text=True, timeout=60)
+
+
+def run_with_weights(parts):
+    return run_with_module(f"return Fit([Weight(name, part) for name, part in zip('abc', {parts})], 1, 1)")
+
+
+class FaultyModuleTest(unittest.TestCase):
+    def assert_refused(self, result):
+        # Before the command's message, the runtime prints a trace for whoever has to mend the module.
+        self.assertEqual((result.returncode, result.stdout, result.stderr.splitlines()[-1]), (3, "", REFUSAL))
+
+    def test_valid_weights_are_applied(self):
+        result = run_with_weights([2500, 7500, 0])
+        self.assertEqual((result.returncode, result.stdout.splitlines()[0]), (0, "Estimate: 175.00"))
+
+    def test_invalid_weights_are_refused(self):
+        most = 2**63 - 1
+        for parts in [[], [0, 0], [5000, 4999], [5000, 5001], [-1, 5001, 5000], [most, most, 10_002]]:
+            with self.subTest(parts):
+                result = run_with_weights(parts)
+                self.assert_refused(result)
+
+    def test_it_can_only_read_the_archive(self):
+        for action, outcome in [
+            ("open(f'{folder}/visits.csv').read()", "allowed"),
+            (f"open({os.path.abspath('day.csv')!r}).read()", "denied"),
+            ("open(f'{folder}/../private.txt').read()", "denied"),
+            ("open(f'{folder}/link.csv').read()", "denied"),
+            ("os.listdir(f'{folder}/..')", "denied"),
+            ("open(f'{folder}/visits.csv', 'a')", "denied"),
+            ("open(f'{folder}/new.csv', 'w')", "denied"),
+            ("os.remove(f'{folder}/visits.csv')", "denied"),
+        ]:
+            with self.subTest(action):
+                result = run_with_module(
+                    f"try: {action}\nexcept PermissionError: raise BadArchive('denied')\nraise BadArchive('allowed')"
+                )
+                self.assertEqual(result.stderr, f"snow-course: archive: {outcome}\n")
+
+    def test_a_crash_gives_no_estimate(self):
+        for body in ["raise ValueError('a bug')", "os._exit(0)"]:
+            with self.subTest(body):
+                result = run_with_module(body)
+                self.assert_refused(result)
+
+
+if __name__ == "__main__":
+    unittest.main()
