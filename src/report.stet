@@ -27,7 +27,7 @@ pub fn text(found: Estimate, entries: [LeftOut], fit: Fit) -> Text {
     {shares_table(found.shares)}
     {left_out_table(entries)}
     Weights and shares are in parts per 10,000.
-    Fitted on {fit.visits_used} of {fit.visits.with_noun("visit", "visits")}.
+    Fitted on {fit.visits_used.with_commas()} of {fit.visits.with_noun("visit", "visits")}.
 
     """
 }
