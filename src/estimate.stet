@@ -35,7 +35,18 @@ fn shares_of(weights: [Weight], day: Day) -> List<Share>? {
 
 // Rounds to the nearest hundredth, and a half upward.
 fn weighted_mean(shares: [Share]) -> Swe {
-  total = shares.sum(share => i128(share.reading.units) * share.parts)
+  proved require shares.all(share => share.parts >= 0) and shares.sum(share => share.parts) == whole
+  claim never panics
+  claim -5000 < result.units * 10_000 - weighted_total(shares) <= 5000
+
+  var total: i128 = 0
+  for at, share in shares {
+    invariant total == weighted_total(shares[..at])
+    invariant 0 <= total <= Int.max_value() * shares[..at].sum(done => done.parts)
+
+    total += i128(share.reading.units) * share.parts
+  }
+
   Swe.units(Int((total + whole / 2) / whole))
 }
 
@@ -45,6 +56,8 @@ pub fn estimate(weights: [Weight], day: Day) -> Estimate? {
 
   spec counted =
     weights.filter(weight => weight.parts > 0 and day.get(weight.pillow) is some(:good(_)))
+
+  claim never panics
 
   // There's an estimate just when some pillow that has weight has a good reading.
   claim (result is not none) == (counted.size > 0)
