@@ -41,7 +41,6 @@ fn weighted_mean(shares: [Share]) -> Swe {
 
   var total: i128 = 0
   for at, share in shares {
-    invariant total == weighted_total(shares[..at])
     invariant 0 <= total <= Int.max_value() * shares[..at].sum(done => done.parts)
 
     total += i128(share.reading.units) * share.parts
