@@ -12,3 +12,15 @@
 4. The estimate is never below the lowest reading that was used, nor above the highest.
 5. There's an estimate whenever a pillow that has weight has a good reading, and never otherwise.
 6. The Python module can read the archive folder and none of my other files, and can change nothing.
+
+## Other rules
+- A pillow whose fitted weight is zero, or that isn't in the archive, is listed as left out. Its reading doesn't count as one that was used.
+- Weights and shares are rounded to whole parts by largest remainder. Pillows are in order of their names' code points, and the earlier one wins a tie.
+- Half a hundredth in the estimate is rounded up.
+- Of weights that fit equally well, as with twin pillows or very few visits, the most even are chosen. One complete visit is enough for a fit.
+- A pillow that never has a good reading beside a good hand measurement gets weight zero, and its gaps don't rule out any visit.
+- The archive's files may have different columns, and a pillow that a file lacks is missing there. Subfolders, hidden files and names that don't end in .csv are ignored. A link that leads out of the folder can't be read, and stops the run.
+- A date may be in the archive only once, and a pillow in a day's readings only once.
+- Names, headings and flags are case-sensitive. Spaces around a cell, blank rows, and extra columns in the day's readings are ignored.
+- A value that's flagged bad isn't read, so it may be anything. Any other value or flag that can't be understood stops the run.
+- When the module crashes or its weights are refused, a trace comes before the command's message on standard error.
