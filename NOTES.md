@@ -6,7 +6,7 @@
 - **Can a reading be negative?** Taken as no: it's a logger's code such as -99.9, or drift. It's refused unless it's flagged bad.
 
 ## Rules that must always hold
-1. Fitted weights are accepted only if none is negative and they add up to exactly 10,000.
+1. Fitted weights are accepted only if none is negative and they add up to exactly 10,000. Each has to name a pillow, and no pillow may have two. The visits used have to be at least one, and no more than the archive is said to have.
 2. A pillow that's missing or flagged bad has no say in the estimate, and is listed as left out.
 3. The weight of such a pillow goes to the others in proportion to their weights, and the shares still add up to exactly 10,000.
 4. The estimate is never below the lowest reading that was used, nor above the highest.

@@ -14,7 +14,9 @@ pub data NoValidWeights {}
 
 pub port Fitter {
   fit(archive: grants.Readable) readonly within forever -> ok(Fit) | failed(BadArchive)
-    guarded claim if result is :ok(answer) { are_valid(answer.weights) }
+    guarded claim if result is :ok(answer) {
+      are_valid(answer.weights) and 1 <= answer.visits_used <= answer.visits
+    }
 }
 
 pub fn fit(archive: grants.Readable) -> Fit {
@@ -22,6 +24,8 @@ pub fn fit(archive: grants.Readable) -> Fit {
   claim if succeeds {
     result.weights.all(weight => weight.parts >= 0)
       and result.weights.sum(weight => weight.parts) == 10_000
+      and result.weights.all_distinct(weight => weight.pillow)
+      and 1 <= result.visits_used <= result.visits
   }
 
   // An answer that breaks the guarded claim is a panic, and so is a crash in Python.

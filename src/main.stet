@@ -49,7 +49,7 @@ fn fit_weights(options: Options) -> Fit {
       }
       fitter.NoValidWeights(_) | NoAnswer(_) => Failure {
         cause: :no_weights,
-        message: "the Python module didn't give weights that are nonnegative and add up to 10,000",
+        message: "the Python module didn't give a valid fit, with one weight for each pillow, none negative, a total of 10,000 and a possible count of visits",
       }
     }
   }

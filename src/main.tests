@@ -86,7 +86,7 @@ test "refused weights exit with 3, and nothing is printed" with scenarios {
   with_tool(() => {
     expect run_day("a,1,\n") == refusal(
       3,
-      "the Python module didn't give weights that are nonnegative and add up to 10,000",
+      "the Python module didn't give a valid fit, with one weight for each pillow, none negative, a total of 10,000 and a possible count of visits",
     )
   })
 }

@@ -6,8 +6,26 @@ pub const whole = 10_000
 pub data Weight { pillow: Text, parts: Int }
 
 pub fn are_valid(weights: [Weight]) -> Bool {
+  claim never panics
   claim result
-    == (weights.all(weight => weight.parts >= 0) and weights.sum(weight => weight.parts) == 10_000)
+    == (weights.all(weight => weight.parts >= 0)
+      and weights.sum(weight => weight.parts) == 10_000
+      and weights.all(weight => weight.pillow != "")
+      and weights.all_distinct(weight => weight.pillow))
 
-  weights.all(weight => 0 <= weight.parts <= whole) and weights.sum(weight => weight.parts) == whole
+  weights.all(weight => 0 <= weight.parts <= whole)
+    and weights.sum(weight => weight.parts) == whole
+    and have_own_names(weights)
+}
+
+fn have_own_names(weights: [Weight]) -> Bool {
+  for at, weight in weights {
+    invariant weights[..at].all(done => done.pillow != "")
+    invariant weights[..at].all_distinct(done => done.pillow)
+
+    if weight.pillow.is_empty() { return false }
+    if weights[..at].any(earlier => earlier.pillow == weight.pillow) { return false }
+  }
+
+  true
 }

@@ -7,7 +7,10 @@ import textwrap
 import unittest
 from pathlib import Path
 
-REFUSAL = "snow-course: the Python module didn't give weights that are nonnegative and add up to 10,000"
+REFUSAL = (
+    "snow-course: the Python module didn't give a valid fit, with one weight for each pillow, none negative, "
+    "a total of 10,000 and a possible count of visits"
+)
 
 
 def setUpModule():
@@ -29,8 +32,9 @@ def run_with_module(body):
     return subprocess.run(command, capture_output=True, text=True, timeout=60)
 
 
-def run_with_weights(parts):
-    return run_with_module(f"return Fit([Weight(name, part) for name, part in zip('abc', {parts})], 1, 1)")
+def run_with_weights(parts, names="abc", visits=1, visits_used=1):
+    weights = list(zip(names, parts))
+    return run_with_module(f"return Fit([Weight(*weight) for weight in {weights}], {visits}, {visits_used})")
 
 
 class FaultyModuleTest(unittest.TestCase):
@@ -48,6 +52,16 @@ class FaultyModuleTest(unittest.TestCase):
             with self.subTest(parts):
                 result = run_with_weights(parts)
                 self.assert_refused(result)
+
+    def test_each_weight_needs_a_pillow_of_its_own(self):
+        for names in ["aab", "aba", ["a", "", "b"]]:
+            with self.subTest(names):
+                self.assert_refused(run_with_weights([2500, 2500, 5000], names))
+
+    def test_an_impossible_count_of_visits_is_refused(self):
+        for visits, visits_used in [(1, 7), (1, 2), (1, 0), (0, 0), (1, -1)]:
+            with self.subTest(visits=visits, visits_used=visits_used):
+                self.assert_refused(run_with_weights([10_000], visits=visits, visits_used=visits_used))
 
     def test_it_can_only_read_the_archive(self):
         for action, outcome in [
