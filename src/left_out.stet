@@ -1,6 +1,7 @@
 // Says which pillows have no share in an estimate, and why.
+import ./estimate { estimate }
 import ./readings { Day }
-import ./weights { Weight }
+import ./weights { Weight, are_valid }
 
 pub table Reason | text: Str {
   missing        | "missing"
@@ -10,6 +11,18 @@ pub table Reason | text: Str {
 }
 
 pub data LeftOut { pillow: Text, reason: Reason }
+
+spec fn is_true(entry: LeftOut, weights: [Weight], day: Day) -> Bool {
+  reading = day.get(entry.pillow)
+  is_fitted = weights.any(weight => weight.pillow == entry.pillow)
+  match entry.reason {
+    :missing => is_fitted and reading is none | some(:missing)
+    :bad => is_fitted and reading is some(:bad)
+    :no_weight => reading is some(:good(_))
+      and weights.any(weight => weight.pillow == entry.pillow and weight.parts == 0)
+    :not_in_archive => not is_fitted and reading is not none
+  }
+}
 
 fn reason_for(weight: Weight, day: Day) -> Reason? {
   match day.get(weight.pillow) {
@@ -21,18 +34,77 @@ fn reason_for(weight: Weight, day: Day) -> Reason? {
 
 // Lists the archive's pillows first, and then those that only the day has.
 pub fn list(weights: [Weight], day: Day) -> List<LeftOut> {
+  proved require are_valid(weights)
+
+  // A pillow of the archive is listed if it's missing or bad, or has no weight.
+  claim every weight in weights {
+    if weight.parts == 0 or day.get(weight.pillow) is not some(:good(_)) {
+      result.any(entry => entry.pillow == weight.pillow)
+    }
+  }
+
+  // So is one that only the day has.
+  claim every pillow, _ in day {
+    weights.any(weight => weight.pillow == pillow) or result.any(entry => entry.pillow == pillow)
+  }
+
+  // Each is listed once, with a reason that's true.
+  claim result.all_distinct(entry => entry.pillow)
+  claim every entry in result { is_true(entry, weights, day) }
+
   var left_out = List<LeftOut>()
-  for weight in weights {
+  for at, weight in weights {
+    invariant left_out.all_distinct(entry => entry.pillow)
+    invariant left_out.all(entry => weights[..at].any(done => done.pillow == entry.pillow))
+
     if reason_for(weight, day) is some(reason) {
       left_out.push(LeftOut { pillow: weight.pillow, reason })
     }
   }
 
   for pillow, _ in day {
+    invariant left_out.all_distinct(entry => entry.pillow)
+    invariant every entry in left_out {
+      weights.any(weight => weight.pillow == entry.pillow) or not _rest.has(entry.pillow)
+    }
+
     if not weights.any(weight => weight.pillow == pillow) {
       left_out.push(LeftOut { pillow, reason: :not_in_archive })
     }
   }
 
   left_out
+}
+
+// A pillow that the weights or the day name has exactly one row in the two tables together, and no
+// other name has a row.
+pub proof fn each_pillow_is_in_one_table(weights: [Weight], day: Day, pillow: Text) {
+  require are_valid(weights)
+
+  spec shares = if estimate(weights, day) is some(found) { found.shares } else { [] }
+  spec entries = list(weights, day)
+  spec is_named = day.has(pillow) or weights.any(weight => weight.pillow == pillow)
+
+  claim shares.count(share => share.pillow == pillow)
+      + entries.count(entry => entry.pillow == pillow)
+    == Int(is_named)
+
+  counted_once(shares, share => share.pillow, pillow)
+  counted_once(entries, entry => entry.pillow, pillow)
+  prove shares.all_distinct(share => share.pillow)
+  spec has_share = shares.any(share => share.pillow == pillow)
+  spec is_listed = entries.any(entry => entry.pillow == pillow)
+  prove has_share == weights.any(
+    weight => weight.pillow == pillow and weight.parts > 0 and day.get(pillow) is some(:good(_))
+  )
+  prove not (has_share and is_listed)
+  prove is_named == (has_share or is_listed)
+}
+
+proof fn counted_once<T: Exact>(rows: [T], name_of: fn(T) -> [u8], name: [u8]) {
+  claim if rows.all_distinct(name_of) {
+    rows.count(row => name_of(row) == name) == Int(rows.any(row => name_of(row) == name))
+  }
+
+  if rows.size > 0 { counted_once(rows[..rows.size - 1], name_of, name) }
 }

@@ -1,5 +1,3 @@
-import ./estimate
-
 test "each pillow that's left out has its reason" {
   weights = [
     Weight { pillow: "absent", parts: 1000 },
@@ -39,7 +37,7 @@ test "every pillow either has a share or is left out" (
   if c is some(reading) { day["c"] = reading }
 
   var named = list(weights, day).map(entry => entry.pillow)
-  if estimate.estimate(weights, day) is some(found) {
+  if estimate(weights, day) is some(found) {
     for share in found.shares { named.push(share.pillow) }
   }
 
