@@ -30,8 +30,31 @@ test "an unknown flag isn't taken for a good one" {
 
 expect parse_rows("a,1,\na,1,bad\n") fails InvalidRow { line: 3, problem: :repeated }
 expect parse_rows(" ,1,\n") fails InvalidRow { line: 2, problem: :no_name }
-expect parse_rows("a,1\n") fails csv.ParseError { line: 2, kind: :wrong_cell_count }
-expect parse("pillow,swe,flags\na,1,bad\n") fails csv.RecordError { column: "flag", .. }
+expect parse_rows("a,1\n") fails InvalidRow { line: 2, problem: :wrong_size }
+expect parse_rows("a,1,,bad\n") fails InvalidRow { line: 2, problem: :wrong_size }
+expect parse_rows("a,1,\"\n") fails csv.ParseError { line: 2, kind: :unclosed_quote }
+
+test "the header has to name each column once" {
+  text = each("pillow,swe,flags\na,1,bad\n", "pillow,swe,flag, flag\na,1,,bad\n", "pillow,swe\n")
+  expect parse(text) fails InvalidRow { line: 1, problem: :bad_header }
+}
+
+test "a blank row is ignored wherever it is, however many cells it has" {
+  blank = each("", "  ", ",", ",,", " , ,,")
+  expect parse("{blank}\npillow,swe,flag\n{blank}\na,1,\n{blank}\n")
+    == Map.of_pairs([("a", :good(1))])
+}
+
+test "extra columns are ignored, even if they have the same name" {
+  expect parse("note,pillow,swe,flag,note\nbad,a,1,,bad\n") == Map.of_pairs([("a", :good(1))])
+}
+
+test "a fault's line counts blank rows, and line breaks in a cell" {
+  expect parse(
+    "\n,\npillow,swe,flag,note\na,1,,\"two\nlines\"\n,,,\nb,x,,\nc,1,,\n"
+  ) fails InvalidRow { line: 7, problem: :bad_number }
+  expect parse("\n,\npillow\na\n") fails InvalidRow { line: 3, problem: :bad_header }
+}
 
 test "any water equivalent is read as it was written" (swe: Swe) {
   expect parse_rows("a,{swe},\n") == Map.of_pairs([("a", :good(swe))])
