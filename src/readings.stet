@@ -28,10 +28,80 @@ pub InvalidRow is Shown {
   fn text(self) -> LogLine { "line {@line}: {@problem.message}" }
 }
 
+spec fn filled(table: [List<Text>]) -> [List<Text>] {
+  table.filter(row => not row.all(text => text.is_blank()))
+}
+
+// What a row has under a heading, without the spaces around it.
+spec fn cell(header: [Text], row: [Text], heading: Str) -> Str {
+  at = header.find_where(name => name.trim() == heading) else return ""
+  if at < row.size { row[at].trim() } else { "" }
+}
+
+// True if a row with this value and this flag means this reading.
+spec fn means(swe: Str, flag: Str, reading: Reading) -> Bool {
+  match reading {
+    :bad => flag == "bad"
+    :missing => (flag == "" or flag == "ok") and swe == ""
+    :good(value) => (flag == "" or flag == "ok") and Hundredths.read(swe) == value
+  }
+}
+
+spec fn is_understood(swe: Str, flag: Str) -> Bool {
+  // Every real text is within this size, but a proof's texts have no limit.
+  is_number = swe.size <= Size.max_items() and Hundredths.read(swe) is some(number) and number >= 0
+  flag == "bad" or (flag == "" or flag == "ok") and (swe == "" or is_number)
+}
+
+spec fn is_valid_header(header: [Text]) -> Bool {
+  header.count(name => name.trim() == "pillow") == 1
+    and header.count(name => name.trim() == "swe") == 1
+    and header.count(name => name.trim() == "flag") == 1
+}
+
+spec fn is_valid_row(header: [Text], row: [Text]) -> Bool {
+  row.size == header.size
+    and cell(header, row, "pillow") != ""
+    and is_understood(cell(header, row, "swe"), cell(header, row, "flag"))
+}
+
+// In these four, the first row is the header.
+spec fn is_valid_table(rows: [List<Text>]) -> Bool {
+  rows.size == 0
+    or is_valid_header(rows[0]) and every at in 1..rows.size {
+      is_valid_row(rows[0], rows[at]) and every earlier in 1..at {
+        cell(rows[0], rows[earlier], "pillow") != cell(rows[0], rows[at], "pillow")
+      }
+    }
+}
+
+spec fn has_each_rows_reading(day: Day, rows: [List<Text>]) -> Bool {
+  every at in 1..rows.size {
+    day.get(cell(rows[0], rows[at], "pillow")) is some(reading)
+      and means(cell(rows[0], rows[at], "swe"), cell(rows[0], rows[at], "flag"), reading)
+  }
+}
+
+spec fn has_each_flagged_pillow_as_bad(day: Day, rows: [List<Text>]) -> Bool {
+  every at in 1..rows.size {
+    if cell(rows[0], rows[at], "flag") == "bad" {
+      day.get(cell(rows[0], rows[at], "pillow")) is some(:bad)
+    }
+  }
+}
+
+spec fn has_no_other_pillow(day: Day, rows: [List<Text>]) -> Bool {
+  every pillow, _ in day {
+    any at in 1..rows.size { cell(rows[0], rows[at], "pillow") == pillow }
+  }
+}
+
 // A flagged value isn't read at all, since it's often a logger's code such as -99.9.
 fn reading_of(swe: Str, flag: Str) -> Reading {
   claim (succeeds and result is :bad) == (flag == "bad")
   claim if succeeds and result is :good(_) { flag == "" or flag == "ok" }
+  claim succeeds == is_understood(swe, flag)
+  claim if succeeds { means(swe, flag, result) }
 
   if flag == "bad" { return :bad }
   if flag != "" and flag != "ok" { fail Problem.bad_flag }
@@ -41,6 +111,9 @@ fn reading_of(swe: Str, flag: Str) -> Reading {
 }
 
 fn find_column(header: [Text], heading: Str) -> Size {
+  claim succeeds == (header.count(name => name.trim() == heading) == 1)
+  claim if succeeds { header.find_where(name => name.trim() == heading) == result }
+
   at = header.find_where(name => name.trim() == heading) else fail Problem.bad_header
   if header[at + 1..].any(name => name.trim() == heading) { fail Problem.bad_header }
   at
@@ -78,11 +151,30 @@ fn invalid_row(text: Str, at: Size, problem: Problem) -> InvalidRow {
 
 // Reads CSV that has the columns pillow, swe and flag.
 pub fn parse(text: Str) -> Day {
+  // Each row's pillow has the reading that the row gives it, and there are no other readings.
+  claim if succeeds {
+    csv.rows(text, ',') returns table
+      and has_each_rows_reading(result, filled(table))
+      and has_no_other_pillow(result, filled(table))
+  }
+
+  // A pillow that any row flags as bad is bad, whatever else the text has.
+  claim if succeeds {
+    csv.rows(text, ',') returns table and has_each_flagged_pillow_as_bad(result, filled(table))
+  }
+
+  // The text is refused only if it isn't CSV, or its header or a row is at fault.
+  claim succeeds == (csv.rows(text, ',') returns table and is_valid_table(filled(table)))
+
   rows = csv.rows(text, ',').filter(row => is_filled(row))
   header = rows.first() else return Map()
   columns = find_columns(header) catch problem { fail invalid_row(text, 0, problem) }
   var day: Day = Map()
   for at in 1..rows.size {
+    invariant has_each_rows_reading(day, rows[..at])
+    invariant has_no_other_pillow(day, rows[..at])
+    invariant is_valid_table(rows[..at])
+
     add_row(edit day, rows[at], columns) catch problem { fail invalid_row(text, at, problem) }
   }
 
