@@ -28,6 +28,11 @@ pub fn fit(archive: grants.Readable) -> Fit {
       and 1 <= result.visits_used <= result.visits
   }
 
+  // The fit is the module's own answer, unchanged.
+  claim if succeeds {
+    any Fitter.fit(_) returned :ok(answer) { result == answer }
+  }
+
   // An answer that breaks the guarded claim is a panic, and so is a crash in Python.
   reply = tasks.isolated(() => Fitter.fit(archive)) catch _ { fail NoValidWeights {} }
   match reply {

@@ -31,6 +31,12 @@ table Cause        | exit_code: u8 {
 type Failure { cause: Cause, message: Text }
 
 fn read_day(file: cli.File?) -> Day {
+  claim if succeeds {
+    any io.Reader.read_all(_) returned bytes {
+      any readings.parse(text) returned day { text == bytes and identical(result, day) }
+    }
+  }
+
   bytes = io.reader_or_stdin(file?.path()).read_all() catch e {
     fail Failure { cause: :bad_input, message: "{e.unquoted()}" }
   }
@@ -62,6 +68,29 @@ fn print(text: Str) {
 }
 
 fn run(options: Options) {
+  // Nothing is printed until the day has been read and the fit accepted.
+  claim before io.write_stdout(_) { readings.parse returned _ and fitter.fit returned _ }
+
+  // The report is made from that day and that fit.
+  claim if succeeds {
+    any readings.parse(_) returned day {
+      any fitter.fit(_) returned fit {
+        estimate(fit.weights, day) is some(found)
+          and io.printed() == report.text(found, left_out.list(fit.weights, day), fit)
+      }
+    }
+  }
+
+  // If there's no estimate, the pillows left out are all that's printed.
+  claim if fails Failure { cause: :no_usable_pillow, .. } {
+    any readings.parse(_) returned day {
+      any fitter.fit(_) returned fit {
+        estimate(fit.weights, day) is none
+          and io.printed() == report.left_out_table(left_out.list(fit.weights, day))
+      }
+    }
+  }
+
   day = read_day(options.day)
   fit = fit_weights(options)
   unused = left_out.list(fit.weights, day)
