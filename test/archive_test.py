@@ -18,6 +18,7 @@ HEADER = b"date,course,a\n"
 def read(files):
     with tempfile.TemporaryDirectory() as folder:
         for name, contents in files.items():
+            Path(folder, name).parent.mkdir(exist_ok=True)
             Path(folder, name).write_bytes(contents)
         return archive.read(folder)
 
@@ -44,6 +45,10 @@ class ArchiveTest(unittest.TestCase):
 
     def test_other_files_are_ignored(self):
         self.assertEqual(read({"notes.txt": b"\xff", "._2025.csv": b"\xff", "empty.csv": b""}), [])
+
+    def test_a_subfolder_is_ignored_whatever_its_name(self):
+        contents = HEADER + b"2025-02-01,1,1\n"
+        self.assertEqual(read({"old/x.csv": contents, "old.csv/x.csv": contents}), [])
 
     def test_a_value_that_cannot_be_a_water_equivalent_is_refused(self):
         message = "x.csv: line 2: a must be a number from 0 up with at most two decimals, bad or blank"

@@ -45,6 +45,19 @@ ln -s archive linked
 expect_exit 0 "$PROGRAM" --archive linked day.csv
 diff expected out
 
+mkdir archive/old.csv
+expect_exit 0 "$PROGRAM" --archive archive day.csv
+diff expected out
+
+# A link that can't be followed stops the run. Skipping it would drop a winter from the fit.
+mv archive/2025.csv 2025.csv
+ln -s ../2025.csv archive/2025.csv
+expect_exit 2 "$PROGRAM" --archive archive day.csv
+expect_text err 'archive: 2025.csv: Permission denied'
+rm 2025.csv
+expect_exit 2 "$PROGRAM" --archive archive day.csv
+expect_text err 'archive: 2025.csv: No such file or directory'
+
 expect_exit 2 "$PROGRAM" --archive missing day.csv
 expect_text err 'missing: No such file or directory'
 expect_exit 2 "$PROGRAM" --archive day.csv day.csv

@@ -34,7 +34,9 @@ def read(folder):
 
     visits = {}
     for name in names:
-        if name.lower().endswith(".csv") and not name.startswith("."):
+        path = os.path.join(folder, name)
+        is_subfolder = os.path.isdir(path) and not os.path.islink(path)
+        if name.lower().endswith(".csv") and not name.startswith(".") and not is_subfolder:
             add_file(visits, folder, name)
     return list(visits.values())
 
