@@ -33,6 +33,12 @@ class FitTest(unittest.TestCase):
         self.assertEqual(fit([150, 250], [[100, 200], [100, 200], [200, 300]]), [2500, 2500, 5000])
         self.assertEqual(fit([0], [[0], [0], [0]]), [3334, 3333, 3333])
 
+    def test_of_equal_remainders_the_earlier_is_rounded_up(self):
+        # The best weights are 9687.5 and 312.5 parts, and then two thirds and two sixths.
+        self.assertEqual(fit([100], [[0], [3200]]), [9688, 312])
+        self.assertEqual(fit([100], [[3200], [0]]), [313, 9687])
+        self.assertEqual(fit([3], [[1], [7], [7]]), [6667, 1667, 1666])
+
     def test_no_other_split_of_two_pillows_fits_better(self):
         rng = random.Random(1)
         for _ in range(40):

@@ -1,6 +1,6 @@
 """Finds the nonnegative weights, adding up to one, that have the least squared error.
 
-All of the arithmetic is exact, so there's no tolerance to tune, and every machine gets the same weights.
+All of the arithmetic is exact, so every machine gets the same weights.
 """
 import math
 from fractions import Fraction
@@ -11,6 +11,10 @@ WHOLE = 10_000
 # The sum of the squared weights is added to the squared error, divided by this. That makes the best
 # weights unique: of those that fit equally well, as with twin pillows or few visits, the most even win.
 TIE_BREAK_SCALE = 10**12
+
+# That nudges every weight by a hair, which mustn't decide between remainders that were equal. So
+# remainders are compared in steps of about a millionth of a part.
+REMAINDER_STEPS = 2**20
 
 
 def fit(course, pillows):
@@ -74,7 +78,7 @@ def to_parts(proportions):
     total = sum(proportions)
     exact = [WHOLE * proportion / total for proportion in proportions]
     parts = [math.floor(share) for share in exact]
-    by_remainder = sorted(range(len(parts)), key=lambda at: parts[at] - exact[at])
+    by_remainder = sorted(range(len(parts)), key=lambda at: round((parts[at] - exact[at]) * REMAINDER_STEPS))
     for at in by_remainder[: WHOLE - sum(parts)]:
         parts[at] += 1
     return parts
