@@ -1,14 +1,24 @@
 #!/usr/bin/env python3
-"""Compares the built program with the spec's arithmetic, on made-up courses whose true weights are known."""
+"""Compares the built program with the spec's arithmetic, on made-up courses, both exact and as untidy as real ones."""
+import csv
 import datetime
 import os
 import random
 import re
 import subprocess
+import sys
 import tempfile
 import unittest
+from collections import Counter
 from fractions import Fraction
 from pathlib import Path
+
+sys.dont_write_bytecode = True
+
+import fit_model
+
+# Their order by code point isn't the alphabet's, and one needs quotes in CSV.
+NAMES = ["Gin Flat", "Tenaya", "dana", "Agnew, Upper", "Étang"]
 
 
 def written(hundredths):
@@ -20,7 +30,7 @@ def random_weights(rng, pillows):
     return {f"p{at:02}": cuts[at + 1] - cuts[at] for at in range(pillows)}
 
 
-def write_archive(rng, folder, weights, visits):
+def write_exact_archive(rng, folder, weights, visits):
     """The course is an exact blend of the pillows, so the fit has to find these very weights."""
     for visit in range(visits):
         date = datetime.date(1930, 1, 1) + datetime.timedelta(days=30 * visit)
@@ -32,43 +42,97 @@ def write_archive(rng, folder, weights, visits):
             print(date, *map(written, [course, *readings]), sep=",", file=file)
 
 
-class ModelTest(unittest.TestCase):
+def noisy_winters(rng, pillows, winters, visits, depth, gaps):
+    """Returns each winter's columns and rows. A row maps a column to hundredths, "" or "bad".
+
+    `gaps` is the chance that a cell is blank or bad, and half the chance that a winter lacks a pillow.
+    """
+    exposure = {column: rng.uniform(0.6, 1.4) for column in pillows} | {"course": 1}
+    dead = rng.choice(pillows) if rng.random() < 0.25 else None
+    twins = rng.sample(pillows, 2) if len(pillows) > 1 and rng.random() < 0.25 else None
+    archive = []
+    for _ in range(winters):
+        columns = ["course", *(pillow for pillow in pillows if rng.random() >= 2 * gaps)]
+        rows = []
+        for _ in range(rng.randint(*visits)):
+            snow = rng.uniform(0, depth)
+            row = {column: round(snow * factor * rng.uniform(0.7, 1.3)) for column, factor in exposure.items()}
+            if twins:
+                row[twins[0]] = row[twins[1]]
+            lost = [column for column in columns if column == dead or rng.random() < gaps]
+            rows.append({column: rng.choice(["", "bad"]) if column in lost else row[column] for column in columns})
+        archive.append((columns, rows))
+    return archive
+
+
+def write_winters(rng, folder, winters):
+    for at, (columns, rows) in enumerate(winters):
+        header = rng.sample(["date", *columns], len(columns) + 1)
+        with open(Path(folder, f"{1930 + at}.csv"), "w", encoding=rng.choice(["utf-8", "utf-8-sig"])) as file:
+            writer = csv.DictWriter(file, header, lineterminator=rng.choice(["\n", "\r\n"]))
+            writer.writeheader()
+            for week, row in enumerate(rows):
+                cells = {column: written(cell) if isinstance(cell, int) else cell for column, cell in row.items()}
+                writer.writerow({"date": datetime.date(1930 + at, 1, 1) + datetime.timedelta(weeks=week), **cells})
+
+
+def good_readings(winters):
+    rows = (row for _, rows in winters for row in rows)
+    return [{column: cell for column, cell in row.items() if isinstance(cell, int)} for row in rows]
+
+
+def named_pillows(winters):
+    return sorted({column for columns, rows in winters if rows for column in columns} - {"course"})
+
+
+def random_day(rng, pillows):
+    """Returns the state and the reading of each pillow that has a row, in the order of the rows."""
+    most = rng.choice([2, 200_000, 2**63])
+    states = ["good", "good", "good", "bad", "blank", "absent"]
+    day = {pillow: (rng.choice(states), rng.randrange(most)) for pillow in rng.sample(pillows, len(pillows))}
+    return {pillow: row for pillow, row in day.items() if row[0] != "absent"}
+
+
+def run(folder, day):
+    """Returns the exit code, the cells of each line that was printed, and standard error."""
+    cells = {"good": "{},", "bad": "{},bad", "blank": ","}
+    rows = [f'"{pillow}",{cells[state].format(written(reading))}\n' for pillow, (state, reading) in day.items()]
+    command = [os.environ["PROGRAM"], "--archive", folder]
+    result = subprocess.run(command, input="pillow,swe,flag\n" + "".join(rows), capture_output=True, encoding="utf-8")
+    return result.returncode, [re.split(" {2,}", line) for line in result.stdout.splitlines() if line], result.stderr
+
+
+def expected_run(weights, day, visits_used, visits):
+    states = {pillow: day[pillow][0] if pillow in day else "absent" for pillow in sorted(weights)}
+    used = [pillow for pillow, state in states.items() if state == "good" and weights[pillow] > 0]
+    reasons = {"good": "its fitted weight is zero", "bad": "flagged bad", "blank": "missing", "absent": "missing"}
+    left_out = [[pillow, reasons[state]] for pillow, state in states.items() if pillow not in used]
+    left_out += [[pillow, "not in the archive"] for pillow in day if pillow not in weights]
+    left_out_table = [["Left out", "Reason"], *left_out] if left_out else [["No pillow was left out."]]
+    if not used:
+        return 1, left_out_table, "snow-course: there's no estimate, since no pillow that has weight has a good reading\n"
+
+    readings = {pillow: day[pillow][1] for pillow in used}
+    shares = fit_model.whole_parts({pillow: weights[pillow] for pillow in used})
+    estimate = int(sum(Fraction(shares[p], 10_000) * readings[p] for p in used) + Fraction(1, 2))
+    lines = [
+        [f"Estimate: {written(estimate)}"],
+        ["Pillow", "Reading", "Weight", "Share"],
+        *([pillow, written(readings[pillow]), str(weights[pillow]), str(shares[pillow])] for pillow in used),
+        *left_out_table,
+        ["Weights and shares are in parts per 10,000."],
+        [f"Fitted on {visits_used:,} of {visits:,} visit{'' if visits == 1 else 's'}."],
+    ]
+    return 0, lines, ""
+
+
+class ExactBlendTest(unittest.TestCase):
     def check_course(self, rng, pillows, visits):
         weights = random_weights(rng, pillows)
-        states = {pillow: rng.choice(["good", "good", "good", "bad", "blank", "absent"]) for pillow in weights}
-        most = rng.choice([2, 200_000, 2**63])
-        readings = {pillow: rng.randrange(most) for pillow in weights}
-        cells = {"good": "{},", "bad": "{},bad", "blank": ","}
-        rows = [f"{p},{cells[state].format(written(readings[p]))}\n" for p, state in states.items() if state in cells]
-        rng.shuffle(rows)
+        day = random_day(rng, list(weights))
         with tempfile.TemporaryDirectory() as folder:
-            write_archive(rng, folder, weights, visits)
-            command = [os.environ["PROGRAM"], "--archive", folder]
-            result = subprocess.run(command, input="pillow,swe,flag\n" + "".join(rows), capture_output=True, text=True)
-
-        used = [pillow for pillow in weights if states[pillow] == "good" and weights[pillow] > 0]
-        reasons = {"good": "its fitted weight is zero", "bad": "flagged bad", "blank": "missing", "absent": "missing"}
-        left_out = [[pillow, reasons[states[pillow]]] for pillow in weights if pillow not in used]
-        left_out_table = [["Left out", "Reason"], *left_out] if left_out else [["No pillow was left out."]]
-        printed = [re.split(" {2,}", line) for line in result.stdout.splitlines() if line]
-        if not used:
-            self.assertEqual((result.returncode, printed), (1, left_out_table))
-            return
-
-        exact = {pillow: Fraction(10_000 * weights[pillow], sum(weights[p] for p in used)) for pillow in used}
-        shares = {pillow: int(exact[pillow]) for pillow in used}
-        while sum(shares.values()) < 10_000:
-            shares[max(used, key=lambda pillow: exact[pillow] - shares[pillow])] += 1
-        estimate = int(sum(Fraction(shares[p], 10_000) * readings[p] for p in used) + Fraction(1, 2))
-        expected = [
-            [f"Estimate: {written(estimate)}"],
-            ["Pillow", "Reading", "Weight", "Share"],
-            *([pillow, written(readings[pillow]), str(weights[pillow]), str(shares[pillow])] for pillow in used),
-            *left_out_table,
-            ["Weights and shares are in parts per 10,000."],
-            [f"Fitted on {visits:,} of {visits:,} visits."],
-        ]
-        self.assertEqual((result.returncode, printed, result.stderr), (0, expected, ""))
+            write_exact_archive(rng, folder, weights, visits)
+            self.assertEqual(run(folder, day), expected_run(weights, day, visits, visits))
 
     def test_small_courses(self):
         for seed in range(60):
@@ -77,6 +141,66 @@ class ModelTest(unittest.TestCase):
 
     def test_a_century_of_monthly_visits_and_fifty_pillows(self):
         self.check_course(random.Random(0), pillows=50, visits=1200)
+
+
+class NoisyArchiveTest(unittest.TestCase):
+    def check_course(self, rng, folder):
+        """Returns the kinds of case that this course turned out to be."""
+        # Shallow snow makes ties, and visits that leave the weights open.
+        depth, gaps = rng.choice([4, 40, 100_000, 100_000]), rng.choice([0.03, 0.1, 0.2])
+        names = rng.sample(NAMES, rng.randint(1, len(NAMES)))
+        winters = noisy_winters(rng, names, rng.randint(1, 5), (0, 5), depth, gaps)
+        write_winters(rng, folder, winters)
+        day = random_day(rng, [*names, "Newcomer"])
+        visits = good_readings(winters)
+        pillows, complete = fit_model.usable_visits(visits)
+        if not pillows or not complete:
+            no_pairs = "no .csv file has a visit with good readings of the course and a pillow"
+            no_overlap = "no visit has a good reading from every pillow, so remove a pillow's column"
+            message = no_overlap if pillows else no_pairs
+            self.assertEqual(run(folder, day), (2, [], f"snow-course: {folder}: {message}\n"))
+            return {"no overlap" if pillows else "no pairs"}
+
+        best = fit_model.best_weights(pillows, complete)
+        weights = dict.fromkeys(named_pillows(winters), 0) | fit_model.whole_parts(best)
+        expected = expected_run(weights, day, len(complete), len(visits))
+        self.assertEqual(run(folder, day), expected)
+        kinds = {
+            "no estimate": expected[0] == 1,
+            "visits left out": len(complete) < len(visits),
+            "columns differ": len({frozenset(columns) for columns, rows in winters if rows}) > 1,
+            "never paired": len(pillows) < len(weights),
+            "held at zero": len(best) < len(pillows),
+            "fewer visits than pillows": len(complete) < len(best),
+            "inexact blend of three or more": len(best) > 2 and any(fit_model.errors(best, complete)),
+        }
+        return {kind for kind, is_reached in kinds.items() if is_reached}
+
+    def test_small_courses(self):
+        reached = Counter()
+        for seed in range(200):
+            with self.subTest(seed=seed), tempfile.TemporaryDirectory() as folder:
+                reached.update(self.check_course(random.Random(seed), folder))
+
+        # All nine kinds of case came up, and more than once.
+        self.assertEqual(sum(count > 1 for count in reached.values()), 9, reached)
+
+    def test_a_century_of_monthly_visits_and_twenty_five_pillows(self):
+        rng, names = random.Random(0), [f"p{at:02}" for at in range(25)]
+        winters = noisy_winters(rng, names, winters=100, visits=(12, 12), depth=100_000, gaps=0.003)
+        visits = good_readings(winters)
+        pillows, complete = fit_model.usable_visits(visits)
+        day = dict.fromkeys(names, ("good", 100))
+        with tempfile.TemporaryDirectory() as folder:
+            write_winters(rng, folder, winters)
+            result = run(folder, day)
+
+        # There are too many sets of pillows to try, so take the program's, and check that it's the best.
+        chosen = [line[0] for line in result[1] if len(line) == 4 and line[0] in names]
+        best = fit_model.best_of_any_sign(chosen, complete)
+        self.assertTrue(fit_model.is_best(best, pillows, complete))
+        weights = dict.fromkeys(names, 0) | fit_model.whole_parts(best)
+        self.assertEqual(result, expected_run(weights, day, len(complete), len(visits)))
 
 
 if __name__ == "__main__":
