@@ -27,7 +27,7 @@ def setUpModule():
 def run_with_module(body):
     [glue] = Path("copy.foreign").glob("**/fitter.py")
     shutil.rmtree(glue.parent / "__pycache__", ignore_errors=True)
-    glue.write_text(f"import os\nfrom stet import *\ndef fit(folder):\n{textwrap.indent(body, '    ')}\n")
+    glue.write_text(f"import os, socket\nfrom stet import *\ndef fit(folder):\n{textwrap.indent(body, '    ')}\n")
     command = ["./copy", "--archive", "archive", "day.csv"]
     return subprocess.run(command, capture_output=True, text=True, timeout=60)
 
@@ -73,12 +73,32 @@ class FaultyModuleTest(unittest.TestCase):
             ("open(f'{folder}/visits.csv', 'a')", "denied"),
             ("open(f'{folder}/new.csv', 'w')", "denied"),
             ("os.remove(f'{folder}/visits.csv')", "denied"),
+            ("os.truncate(f'{folder}/visits.csv', 0)", "denied"),
+            ("os.rename(f'{folder}/visits.csv', f'{folder}/moved.csv')", "denied"),
+            ("os.chmod(f'{folder}/visits.csv', 0o600)", "denied"),
+            ("os.utime(f'{folder}/visits.csv', (0, 0))", "denied"),
+            ("os.mkdir(f'{folder}/new')", "denied"),
+            ("os.link(f'{folder}/../private.txt', f'{folder}/private.csv')", "denied"),
+            ("open(f'{folder}/../day.csv', 'a')", "denied"),
+            ("open(f'{folder}/../new.txt', 'w')", "denied"),
+            ("open(__file__, 'a')", "denied"),
+            ("socket.socket()", "denied"),
         ]:
             with self.subTest(action):
                 result = run_with_module(
                     f"try: {action}\nexcept PermissionError: raise BadArchive('denied')\nraise BadArchive('allowed')"
                 )
                 self.assertEqual(result.stderr, f"snow-course: archive: {outcome}\n")
+
+    def test_what_it_prints_stays_out_of_the_report(self):
+        answer = "return Fit([Weight('a', 10_000)], 1, 1)"
+        result = run_with_module(f"print('Estimate: 999.00', flush=True)\n{answer}")
+        self.assertEqual((result.returncode, result.stdout), (0, run_with_module(answer).stdout))
+
+    def test_an_answer_of_the_wrong_type_is_refused(self):
+        for parts in [[2500.5, 7499.5], [2**64 + 10_000], ["10000"], [None]]:
+            with self.subTest(parts):
+                self.assert_refused(run_with_weights(parts))
 
     def test_a_crash_gives_no_estimate(self):
         for body in ["raise ValueError('a bug')", "os._exit(0)"]:
