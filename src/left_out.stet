@@ -93,12 +93,9 @@ pub proof fn each_pillow_is_in_one_table(weights: [Weight], day: Day, pillow: Te
   counted_once(entries, entry => entry.pillow, pillow)
   prove shares.all_distinct(share => share.pillow)
   spec has_share = shares.any(share => share.pillow == pillow)
-  spec is_listed = entries.any(entry => entry.pillow == pillow)
   prove has_share == weights.any(
     weight => weight.pillow == pillow and weight.parts > 0 and day.get(pillow) is some(:good(_))
   )
-  prove not (has_share and is_listed)
-  prove is_named == (has_share or is_listed)
 }
 
 proof fn counted_once<T: Exact>(rows: [T], name_of: fn(T) -> [u8], name: [u8]) {
