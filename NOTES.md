@@ -24,4 +24,4 @@
 - Names, headings and flags are case-sensitive. Spaces around a cell, blank rows, and extra columns in the day's readings are ignored.
 - The day's header has to name pillow, swe and flag once each, even if no row follows. An empty file is a day on which every pillow is missing.
 - A value that's flagged bad isn't read, so it may be anything. Any other value or flag that can't be understood stops the run.
-- When the module crashes or its weights are refused, a trace comes before the command's message on standard error.
+- When the module crashes or its answer is refused, a trace comes before the command's message on standard error.

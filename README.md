@@ -41,16 +41,30 @@ The fit finds the nonnegative weights, adding up to one, with the least squared 
 | 0 | The estimate was printed. |
 | 1 | No pillow that has weight has a good reading. Only the pillows left out are printed. |
 | 2 | The command line, the readings or the archive can't be used. |
-| 3 | The Python module crashed, or its weights were refused. |
+| 3 | The Python module crashed, or its answer was refused. |
 | 4 | The output couldn't be written. |
 
 ## How sure it is
-**Checked on every run:** the module's weights are nonnegative and add up to exactly 10,000. It's proved that no other weights reach the estimate. The operating system's sandbox lets the module read only the archive folder, Python itself and the system's programs and libraries, and write no file.
+**Checked on every run:** the module's weights are nonnegative and add up to exactly 10,000, each names a different pillow, and the visits used are at least one and no more than the visits counted. It's proved that no other weights reach the estimate. The names and counts aren't compared with the archive, which only the module reads.
 
-**Proved,** for any such weights and any day's readings:
+The operating system's sandbox lets the module read only the archive folder, Python itself and the system's programs and libraries, and write no file. It can still learn that another file exists, and its size.
+
+**Proved of the day's readings,** for any text, with Stet's libraries splitting the cells and reading the numbers:
+- A pillow whose row is flagged bad is bad. Otherwise it's missing if its `swe` is blank, and if not, its reading is the number in its own row. A pillow with no row has no reading.
+- The text is accepted just when it's valid CSV that's blank, or whose header has each of the three columns once and whose other rows are sound. A sound row is blank, or has as many cells as the header, a name that no other row has, and a flag and value as described above.
+
+**Proved of the estimate,** for any accepted weights and any day:
 - There's an estimate just when some pillow that has weight has a good reading. Those pillows, and no others, have shares.
 - The shares add up to exactly 10,000. Each is less than one part from its exact proportion, and never below the pillow's own weight.
 - The estimate is the mean of those pillows' readings, weighted by their shares, to the nearest hundredth. Working it out can't overflow.
 - It lies between the lowest and the highest reading that was used.
+- A pillow that's missing or bad is listed as left out, and every reason that's given is true.
+- Each pillow that the weights or the day name has one share or one entry among those left out, and never both. No other name has either.
 
-**Only tested:** all of the Python, including that its weights fit best; that valid weights are accepted; reading the day's CSV; the list of pillows left out; and what's printed.
+**Proved of a run:** nothing of the report is printed until the day has been read and the fit accepted. It's then made from that day and that fit. The proof stops where the estimate and the two lists are laid out as text.
+
+**Only tested:**
+- All of the Python, including that its weights fit best. The built program is compared with a separate model, on exact blends and on noisy archives with blank cells, bad cells and different columns each winter.
+- That a valid fit is accepted, and that the sandbox refuses reads and changes.
+- Which share is rounded up.
+- The command line, the report's layout, the messages with their line numbers, and the exit codes.
