@@ -23,6 +23,10 @@ class FitTest(unittest.TestCase):
         pillows = [[100, 200, 300, 900], [200, 100, 500, 700], [400, 400, 100, 800]]
         self.assertEqual(fit([190, 210, 320, 820], pillows), [5000, 3000, 2000])
 
+    def test_a_pillow_that_is_nearly_a_twin_takes_no_weight_from_an_exact_blend(self):
+        pillows = [[400_000, 400_001], [399_999, 400_000], [200_000, 199_999]]
+        self.assertEqual(fit([300_000, 300_000], pillows), [5000, 0, 5000])
+
     def test_a_weight_that_would_be_negative_is_zero(self):
         self.assertEqual(fit([100, 200], [[110, 220], [120, 240]]), [10_000, 0])
 
