@@ -8,6 +8,7 @@ from pathlib import Path
 sys.dont_write_bytecode = True
 sys.path.insert(0, str(Path(__file__).resolve().parent.parent / "src"))
 
+import fit_model
 from pillow_fit.least_squares import fit, minimize
 
 
@@ -16,6 +17,13 @@ def squared_error(parts, course, pillows):
         (sum(part * pillow[visit] for part, pillow in zip(parts, pillows)) - 10_000 * measured) ** 2
         for visit, measured in enumerate(course)
     )
+
+
+def modeled_parts(course, pillows):
+    visits = [{"course": measured, **dict(zip("abcde", readings))} for measured, *readings in zip(course, *pillows)]
+    names = "abcde"[: len(pillows)]
+    parts = fit_model.whole_parts(fit_model.best_weights(names, visits))
+    return [parts.get(name, 0) for name in names]
 
 
 class FitTest(unittest.TestCase):
@@ -49,6 +57,16 @@ class FitTest(unittest.TestCase):
             course, *pillows = [[rng.randrange(50_000) for _ in range(4)] for _ in range(3)]
             least = min(squared_error([first, 10_000 - first], course, pillows) for first in range(10_001))
             self.assertEqual(squared_error(fit(course, pillows), course, pillows), least)
+
+    def test_the_weights_are_exactly_the_best_however_alike_the_pillows_are(self):
+        rng = random.Random(4)
+        for _ in range(1500):
+            # Each column follows one pattern at any depth, and strays from it by a few hundredths or not at all.
+            depth, stray = 10 ** rng.randint(0, 17), rng.choice([0, 1, 3])
+            pattern = [rng.randint(1, 3) * depth for _ in range(rng.randint(1, 4))]
+            factors = [rng.randint(0, 4) for _ in range(rng.randint(2, 6))]
+            course, *pillows = [[factor * snow + rng.randint(0, stray) for snow in pattern] for factor in factors]
+            self.assertEqual(fit(course, pillows), modeled_parts(course, pillows), (course, pillows))
 
     def test_the_conditions_for_a_minimum_hold(self):
         rng = random.Random(2)
