@@ -15,7 +15,7 @@
 
 ## Other rules
 - A pillow whose fitted weight is zero, or that isn't in the archive, is listed as left out. Its reading doesn't count as one that was used.
-- Weights and shares are rounded to whole parts by largest remainder. Pillows are in order of their names' code points, and the earlier one wins a tie. In the fit, remainders are compared to about a millionth of a part.
+- Weights and shares are rounded to whole parts by largest remainder. Pillows are in order of their names' code points, and the earlier one wins a tie.
 - Half a hundredth in the estimate is rounded up.
 - Of weights that fit equally well, as with twin pillows or very few visits, the most even are chosen. One complete visit is enough for a fit.
 - A pillow that never has a good reading beside a good hand measurement gets weight zero, and its gaps don't rule out any visit.

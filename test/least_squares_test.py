@@ -51,6 +51,9 @@ class FitTest(unittest.TestCase):
         self.assertEqual(fit([100], [[3200], [0]]), [313, 9687])
         self.assertEqual(fit([3], [[1], [7], [7]]), [6667, 1667, 1666])
 
+    def test_a_remainder_that_is_larger_by_a_hair_is_rounded_up(self):
+        self.assertEqual(fit([100 * 10**7 + 1], [[0], [3200 * 10**7]]), [9687, 313])
+
     def test_no_other_split_of_two_pillows_fits_better(self):
         rng = random.Random(1)
         for _ in range(40):
@@ -73,12 +76,12 @@ class FitTest(unittest.TestCase):
         for _ in range(3000):
             size, visits, spread = rng.randint(1, 7), rng.randint(1, 7), rng.choice([1, 3, 10**4, 10**18])
             errors = [[rng.randint(-spread, spread) for _ in range(visits)] for _ in range(size)]
-            scale = rng.choice([1, 10**12])
+            scale, ridge = rng.choice([1, 10**12]), rng.choice([0, 1])
             gram = [
-                [scale * sum(x * y for x, y in zip(a, b)) + (i == j) for j, b in enumerate(errors)]
+                [scale * sum(x * y for x, y in zip(a, b)) + (i == j if ridge else 1) for j, b in enumerate(errors)]
                 for i, a in enumerate(errors)
             ]
-            point = minimize(gram)
+            point = minimize(gram, [1] * size)
             for value, row in zip(point, gram, strict=True):
                 slope = sum(x * y for x, y in zip(row, point)) - 1
                 self.assertTrue(value >= 0 and slope >= 0 and value * slope == 0, gram)

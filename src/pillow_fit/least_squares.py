@@ -8,45 +8,71 @@ from operator import mul
 
 WHOLE = 10_000
 
-# The sum of the squared weights is added to the squared error, divided by this. That makes the best
-# weights unique: of those that fit equally well, as with twin pillows or few visits, the most even win.
-TIE_BREAK_SCALE = 10**12
-
-# That nudges every weight by a hair, which mustn't decide between remainders that were equal. So
-# remainders are compared in steps of about a millionth of a part.
-REMAINDER_STEPS = 2**20
-
 
 def fit(course, pillows):
     """Returns each pillow's weight in parts per ten thousand.
 
     `course` has an integer for each visit, and `pillows` has such a list for each pillow.
     """
-    # Since the weights w add up to one, the estimate's error is the weighted sum of the pillows' own
-    # errors, and its square is w'Gw. The best w is proportional to the v >= 0 that minimizes v'Gv/2 - sum(v).
+    # Since the weights add up to one, the estimate's error is the weighted sum of the pillows' own errors,
+    # Ew. The best w is proportional to the v >= 0 that minimizes |Ev|^2 + (sum(v) - 1)^2.
     errors = [[reading - measured for reading, measured in zip(pillow, course, strict=True)] for pillow in pillows]
-    gram = [[TIE_BREAK_SCALE * sum(map(mul, a, b)) for b in errors] for a in errors]
-    for at, row in enumerate(gram):
-        row[at] += 1
-    return to_parts(minimize(gram))
+    gram = dot_products([[*error, 1] for error in errors])
+    best = minimize(gram, [1] * len(gram))
+
+    # Only a pillow whose slope is zero can have weight in a fit that's as good. If those are just the
+    # ones that have weight already, there's no other such fit.
+    level = [at for at, row in enumerate(gram) if dot(row, best) == 1]
+    if any(best[at] == 0 for at in level):
+        for at, value in zip(level, most_even(submatrix(gram, level)), strict=True):
+            best[at] = value
+    return to_parts(best)
 
 
-def minimize(gram):
-    """Returns the v >= 0 that minimizes v'Gv/2 - sum(v), by Lawson and Hanson's active set method."""
+def most_even(gram):
+    """Returns a multiple of the shortest v >= 0 for which every item of Gv is 1. There has to be one.
+
+    This is Lawson and Hanson's least distance method. Each limit (c, h) says that c.v >= h, and the
+    answer is a blend of the c.
+    """
+    size = len(gram)
+    limits = [[int(at == other) for other in range(size)] + [0] for at in range(size)]
+    limits += [[sign * item for item in [*row, 1]] for row in gram for sign in (1, -1)]
+    blend = minimize(dot_products(limits), [limit[size] for limit in limits])
+    return [dot(blend, [limit[at] for limit in limits]) for at in range(size)]
+
+
+def dot(a, b):
+    return sum(map(mul, a, b))
+
+
+def dot_products(vectors):
+    return [[dot(a, b) for b in vectors] for a in vectors]
+
+
+def submatrix(matrix, positions):
+    return [[matrix[i][j] for j in positions] for i in positions]
+
+
+def minimize(gram, pulls):
+    """Returns a v >= 0 that minimizes |Av - b|, given A'A and A'b, by Lawson and Hanson's active set method.
+
+    The columns of A at which v is positive are independent.
+    """
     point = {}  # The positive items of v, by position.
     while True:
         scale = math.lcm(*(value.denominator for value in point.values()))
         scaled = {at: int(value * scale) for at, value in point.items()}
-        slopes = [sum(row[at] * value for at, value in scaled.items()) - scale for row in gram]
+        slopes = [sum(row[at] * value for at, value in scaled.items()) - pull * scale for row, pull in zip(gram, pulls)]
         if min(slopes) >= 0:
             return [point.get(at, Fraction(0)) for at in range(len(gram))]
-        point = descend(gram, {**point, slopes.index(min(slopes)): Fraction(0)})
+        point = descend(gram, pulls, {**point, slopes.index(min(slopes)): Fraction(0)})
 
 
-def descend(gram, point):
+def descend(gram, pulls, point):
     """Moves toward the minimum over the point's positions, and drops each that reaches zero on the way."""
     while True:
-        target = dict(zip(point, solve([[gram[i][j] for j in point] for i in point])))
+        target = dict(zip(point, solve(submatrix(gram, point), [pulls[at] for at in point])))
         steps = [point[at] / (point[at] - target[at]) for at in point if target[at] <= 0]
         if not steps:
             return target
@@ -55,10 +81,10 @@ def descend(gram, point):
         point = {at: value for at, value in moved.items() if value > 0}
 
 
-def solve(matrix):
-    """Returns the x for which every item of Mx is 1, by Bareiss's elimination. M is positive definite."""
+def solve(matrix, pulls):
+    """Returns the x for which Mx is `pulls`, by Bareiss's elimination. M is positive definite."""
     size = len(matrix)
-    rows = [[*row, 1] for row in matrix]
+    rows = [[*row, pull] for row, pull in zip(matrix, pulls, strict=True)]
     determinant = 1
     for at, pivot in enumerate(rows):
         for row in rows[at + 1 :]:
@@ -78,7 +104,7 @@ def to_parts(proportions):
     total = sum(proportions)
     exact = [WHOLE * proportion / total for proportion in proportions]
     parts = [math.floor(share) for share in exact]
-    by_remainder = sorted(range(len(parts)), key=lambda at: round((parts[at] - exact[at]) * REMAINDER_STEPS))
+    by_remainder = sorted(range(len(parts)), key=lambda at: parts[at] - exact[at])
     for at in by_remainder[: WHOLE - sum(parts)]:
         parts[at] += 1
     return parts
