@@ -18,6 +18,11 @@ test "a spreadsheet's export is read" {
   expect parse(text) == Map.of_pairs([("Gin, Upper", :good(1.5))])
 }
 
+test "a no-break space beside a name doesn't make it another pillow" {
+  expect parse_rows("a\u{a0},1,\n") == Map.of_pairs([("a", :good(1))])
+  expect parse_rows("a,1,\na\u{a0},1,bad\n") fails InvalidRow { line: 3, problem: :repeated }
+}
+
 test "a value that can't be a water equivalent is refused" {
   swe = each("-0.01", "-99.9", "1.234", "NaN", "inf", "12 mm", "92233720368547758.08")
   expect parse_rows("a,1,\nb,{swe},\n") fails InvalidRow { line: 3, problem: :bad_number }

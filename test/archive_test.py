@@ -43,6 +43,13 @@ class ArchiveTest(unittest.TestCase):
             ],
         )
 
+    def test_a_no_break_space_beside_a_name_does_not_make_it_another_pillow(self):
+        self.assertEqual(read({"x.csv": "date,course,a\xa0\n2025-02-01,1,2\n".encode()}), [Visit(100, {"a": 200})])
+
+    def test_quotes_after_a_space_do_not_become_part_of_a_name(self):
+        message = "x.csv: line 1: a quoted cell can't have a space before its opening quote"
+        self.assert_refused({"x.csv": b'date, course, "Gin Flat"\n2025-02-01, 1, 2\n'}, message)
+
     def test_other_files_are_ignored(self):
         self.assertEqual(read({"notes.txt": b"\xff", "._2025.csv": b"\xff", "empty.csv": b""}), [])
 
