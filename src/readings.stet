@@ -1,5 +1,6 @@
 // What the pillows reported on one day.
 import csv
+import unicode
 
 // Snow water equivalent, in whichever unit the surveyors use.
 pub type Swe = Hundredths where it >= 0
@@ -34,8 +35,8 @@ spec fn filled(table: [List<Text>]) -> [List<Text>] {
 
 // What a row has under a heading, without the spaces around it.
 spec fn cell(header: [Text], row: [Text], heading: Str) -> Str {
-  at = header.find_where(name => name.trim() == heading) else return ""
-  if at < row.size { row[at].trim() } else { "" }
+  at = header.find_where(name => unicode.trim(name) == heading) else return ""
+  if at < row.size { unicode.trim(row[at]) } else { "" }
 }
 
 // True if a row with this value and this flag means this reading.
@@ -54,9 +55,9 @@ spec fn is_understood(swe: Str, flag: Str) -> Bool {
 }
 
 spec fn is_valid_header(header: [Text]) -> Bool {
-  header.count(name => name.trim() == "pillow") == 1
-    and header.count(name => name.trim() == "swe") == 1
-    and header.count(name => name.trim() == "flag") == 1
+  header.count(name => unicode.trim(name) == "pillow") == 1
+    and header.count(name => unicode.trim(name) == "swe") == 1
+    and header.count(name => unicode.trim(name) == "flag") == 1
 }
 
 spec fn is_valid_row(header: [Text], row: [Text]) -> Bool {
@@ -111,8 +112,10 @@ fn reading_of(swe: Str, flag: Str) -> Reading {
 }
 
 fn find_column(header: [Text], heading: Str) -> Size {
-  claim succeeds == (header.count(name => name.trim() == heading) == 1)
-  claim if succeeds { header.find_where(name => name.trim() == heading) == result }
+  claim succeeds == (header.count(name => unicode.trim(name) == heading) == 1)
+  claim if succeeds {
+    header.find_where(name => unicode.trim(name) == heading) == result
+  }
 
   at = header.find_where(name => name.trim() == heading) else fail Problem.bad_header
   if header[at + 1..].any(name => name.trim() == heading) { fail Problem.bad_header }
