@@ -21,7 +21,7 @@
 - A pillow that never has a good reading beside a good hand measurement gets weight zero, and its gaps don't rule out any visit.
 - The archive's files may have different columns, and a pillow that a file lacks is missing there. Subfolders, hidden files and names that don't end in .csv are ignored. A link that leads out of the folder can't be read, and stops the run.
 - A date may be in the archive only once, and a pillow in a day's readings only once.
-- Names, headings and flags are case-sensitive. Spaces around a cell, blank rows, and extra columns in the day's readings are ignored.
+- Names, headings and flags are case-sensitive. Blank rows, and spaces of any kind around a cell's text, are ignored in both files, and so are extra columns in the day's readings. A space outside a cell's quotes stops the run.
 - The day's header has to name pillow, swe and flag once each, even if no row follows. An empty file is a day on which every pillow is missing.
 - A value that's flagged bad isn't read, so it may be anything. Any other value or flag that can't be understood stops the run.
 - When the module crashes or its answer is refused, a trace comes before the command's message on standard error.

@@ -117,8 +117,8 @@ fn find_column(header: [Text], heading: Str) -> Size {
     header.find_where(name => unicode.trim(name) == heading) == result
   }
 
-  at = header.find_where(name => name.trim() == heading) else fail Problem.bad_header
-  if header[at + 1..].any(name => name.trim() == heading) { fail Problem.bad_header }
+  at = header.find_where(name => unicode.trim(name) == heading) else fail Problem.bad_header
+  if header[at + 1..].any(name => unicode.trim(name) == heading) { fail Problem.bad_header }
   at
 }
 
@@ -134,10 +134,10 @@ fn find_columns(header: [Text]) -> Columns {
 
 fn add_row(edit day: Day, row: [Text], columns: Columns) {
   if row.size != columns.count { fail Problem.wrong_size }
-  pillow = row[columns.pillow].trim()
+  pillow = unicode.trim(row[columns.pillow])
   if pillow.is_empty() { fail Problem.no_name }
   if day.has(pillow) { fail Problem.repeated }
-  day[pillow] = reading_of(row[columns.swe].trim(), row[columns.flag].trim())
+  day[pillow] = reading_of(unicode.trim(row[columns.swe]), unicode.trim(row[columns.flag]))
 }
 
 fn is_filled(row: [Text]) -> Bool { row.any(cell => not cell.is_blank()) }

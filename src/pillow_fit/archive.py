@@ -3,7 +3,6 @@ import csv
 import datetime
 import os
 import re
-import string
 from dataclasses import dataclass
 from decimal import Decimal
 from fractions import Fraction
@@ -11,6 +10,9 @@ from fractions import Fraction
 # A number has the same form and range here as in a day's readings.
 NUMBER = re.compile(r"[+-]?([0-9]+\.?[0-9]*|\.[0-9]+)([eE][+-]?[0-9]{1,3})?")
 MAX_HUNDREDTHS = 2**63 - 1
+
+# Unicode's White_Space, which is what's trimmed from a day's cells. A name has to come out the same in both.
+SPACES = " \t\n\v\f\r\x85\xa0\u1680\u2028\u2029\u202f\u205f\u3000" + "".join(map(chr, range(0x2000, 0x200B)))
 
 
 class ArchiveError(Exception):
@@ -69,7 +71,7 @@ def add_file(visits, folder, name):
 
 
 def add_rows(visits, reader):
-    trimmed = ([cell.strip(string.whitespace) for cell in row] for row in reader)
+    trimmed = ([trim(cell) for cell in row] for row in reader)
     rows = (row for row in trimmed if any(row))
     header = next(rows, None)
     if header is None:
@@ -88,6 +90,14 @@ def add_rows(visits, reader):
             raise ArchiveError(f"the visit of {date} is in the archive twice")
         readings = {column: parse_reading(column, cell) for column, cell in cells.items()}
         visits[date] = Visit(course=readings.pop("course"), pillows=readings)
+
+
+def trim(cell):
+    trimmed = cell.strip(SPACES)
+    # After a space, the csv module takes a cell's quotes for part of its text.
+    if trimmed.startswith('"') and not cell.startswith('"'):
+        raise ArchiveError("a quoted cell can't have a space before its opening quote")
+    return trimmed
 
 
 def parse_date(cell):
