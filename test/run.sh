@@ -49,6 +49,17 @@ mkdir archive/old.csv
 expect_exit 0 "$PROGRAM" --archive archive day.csv
 diff expected out
 
+# Nobody writes to this pipe, so opening it would wait forever.
+mkfifo archive/2027.csv
+expect_exit 2 timeout 20 "$PROGRAM" --archive archive day.csv
+expect_text err "archive: 2027.csv: it isn't a regular file"
+rm archive/2027.csv
+
+# The sandbox lets the module open /dev/null, where it would find a winter with no visits.
+ln -s /dev/null archive/2027.csv
+expect_exit 2 "$PROGRAM" --archive archive day.csv
+rm archive/2027.csv
+
 # A link that can't be followed stops the run. Skipping it would drop a winter from the fit.
 mv archive/2025.csv 2025.csv
 ln -s ../2025.csv archive/2025.csv
