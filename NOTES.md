@@ -19,7 +19,7 @@
 - Half a hundredth in the estimate is rounded up.
 - Of weights that fit equally well, as with twin pillows or very few visits, the most even are chosen. One complete visit is enough for a fit.
 - A pillow that never has a good reading beside a good hand measurement gets weight zero, and its gaps don't rule out any visit.
-- The archive's files may have different columns, and a pillow that a file lacks is missing there. Subfolders, hidden files and names that don't end in .csv are ignored. A link that leads out of the folder can't be read, and stops the run.
+- The archive's files may have different columns, and a pillow that a file lacks is missing there. Subfolders, hidden files and names that don't end in .csv are ignored. Any other entry has to be a regular file, or a link to one in or below the folder. Anything else, such as a pipe or a link that leads out, stops the run.
 - A date may be in the archive only once, and a pillow in a day's readings only once.
 - Names, headings and flags are case-sensitive. Blank rows, and spaces of any kind around a cell's text, are ignored in both files, and so are extra columns in the day's readings. A space outside a cell's quotes stops the run.
 - The day's header has to name pillow, swe and flag once each, even if no row follows. An empty file is a day on which every pillow is missing.

@@ -64,7 +64,7 @@ rm archive/2027.csv
 mv archive/2025.csv 2025.csv
 ln -s ../2025.csv archive/2025.csv
 expect_exit 2 "$PROGRAM" --archive archive day.csv
-expect_text err 'archive: 2025.csv: Permission denied'
+expect_text err "archive: 2025.csv: it's a link that leads out of the folder"
 rm 2025.csv
 expect_exit 2 "$PROGRAM" --archive archive day.csv
 expect_text err 'archive: 2025.csv: No such file or directory'

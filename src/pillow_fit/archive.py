@@ -3,9 +3,11 @@ import csv
 import datetime
 import os
 import re
+import stat
 from dataclasses import dataclass
 from decimal import Decimal
 from fractions import Fraction
+from pathlib import Path
 
 # A number has the same form and range here as in a day's readings.
 NUMBER = re.compile(r"[+-]?([0-9]+\.?[0-9]*|\.[0-9]+)([eE][+-]?[0-9]{1,3})?")
@@ -58,8 +60,14 @@ def paired(visits):
 
 def add_file(visits, folder, name):
     shown = os.fsencode(name).decode(errors="replace")
+    path = Path(folder, name)
     try:
-        with open(os.path.join(folder, name), encoding="utf-8-sig", newline="") as file:
+        # Opening a pipe could wait forever, and the sandbox allows a link to one of the system's files.
+        if not stat.S_ISREG(path.stat().st_mode):
+            raise OSError(None, "it isn't a regular file")
+        if not path.resolve().is_relative_to(Path(folder).resolve()):
+            raise OSError(None, "it's a link that leads out of the folder")
+        with open(path, encoding="utf-8-sig", newline="") as file:
             reader = csv.reader(file, strict=True)
             add_rows(visits, reader)
     except OSError as error:
