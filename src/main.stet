@@ -37,6 +37,11 @@ fn read_day(file: cli.File?) -> Day {
     }
   }
 
+  // Text that could be read is refused only if parse refuses it.
+  claim if fails {
+    readings.parse failed _ or every io.Reader.read_all(_) returned bytes { bytes.utf8() is none }
+  }
+
   bytes = io.reader_or_stdin(file?.path()).read_all() catch e {
     fail Failure { cause: :bad_input, message: "{e.unquoted()}" }
   }
@@ -70,6 +75,18 @@ fn print(text: Str) {
 fn run(options: Options) {
   // Nothing is printed until the day has been read and the fit accepted.
   claim before io.write_stdout(_) { readings.parse returned _ and fitter.fit returned _ }
+  claim never uses Console except [io.write_stdout]
+
+  // The day is read from where the user said.
+  claim before read_day(file) { identical(file, options.day) }
+
+  // Input is blamed only if the day was refused or there was no fit.
+  claim if fails Failure { cause: :bad_input | :no_weights, .. } {
+    read_day failed _ or fitter.fit failed _
+  }
+
+  // Output is blamed only if it couldn't be written.
+  claim if fails Failure { cause: :output_lost, .. } { io.write_stdout failed _ }
 
   // The report is made from that day and that fit.
   claim if succeeds {
