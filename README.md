@@ -23,7 +23,7 @@ Build it with `stet build`, which needs Python 3.11 or later and a C compiler. K
 ## Input
 Use one unit throughout, such as millimeters or inches. A reading is a number from 0 up, with at most two decimals.
 
-**The archive** is a folder of .csv files for one course, such as one for each winter. A row is a visit: its date, the hand measurement, and a column for each pillow. Leave a missing reading blank, and write `bad` in place of a bad one.
+**The archive** is a folder of .csv files for one course, such as one for each winter. Its path has to be UTF-8, with no line break. A row is a visit: its date, the hand measurement, and a column for each pillow. Leave a missing reading blank, and write `bad` in place of a bad one.
 
     date,course,Gin Flat,Ostrander,Tenaya,White Wolf
     2025-04-29,561,402,749,bad,590
@@ -40,9 +40,9 @@ The fit finds the nonnegative weights, adding up to one, with the least squared 
 |-|-|
 | 0 | The estimate was printed. |
 | 1 | No pillow that has weight has a good reading. Only the pillows left out are printed. |
-| 2 | The command line, the readings or the archive can't be used. |
-| 3 | The Python module crashed, or its answer was refused. |
-| 4 | The output couldn't be written. |
+| 2 | The command line, the readings or the archive can't be used, or the Python module can't be loaded. |
+| 3 | The Python module crashed while fitting, or its answer was refused. |
+| 4 | The report couldn't be written. |
 
 ## How sure it is
 **Checked on every run:** the module's weights are nonnegative and add up to exactly 10,000, each names a different pillow, and the visits used are at least one and no more than the visits counted. It's proved that no other weights reach the estimate. The names and counts aren't compared with the archive, which only the module reads.
@@ -64,7 +64,8 @@ The operating system's sandbox lets the module read only the archive folder, Pyt
 **Proved of a run:** nothing of the report is printed until the day has been read and the fit accepted. It's then made from that day and that fit. The day is read from where the command line says. A run ends without a report only if the day can't be read or isn't accepted, there's no fit or no estimate, or a write fails. The proof stops where the estimate and the two lists are laid out as text.
 
 **Only tested:**
-- All of the Python, including that its weights fit best. The built program is compared with a separate model, on exact blends and on noisy archives with blank cells, bad cells and different columns each winter.
-- That a valid fit is accepted, and that the sandbox refuses reads and changes.
+- All of the Python, including that its weights fit best. The built program is compared with a separate model, on exact blends and on noisy archives with blank cells, bad cells and different columns each winter. The fit is also compared on pillows that are nearly alike.
+- That a pillow's name is read the same way in the archive as in the day's readings.
+- That the module is given the folder that was named, that a valid fit is accepted, and that the sandbox refuses reads and changes.
 - Which share is rounded up.
 - The command line, the report's layout, the messages with their line numbers, and the exit codes.

@@ -24,10 +24,10 @@ def setUpModule():
     Path("archive/link.csv").symlink_to("../private.txt")
 
 
-def run_with_module(body):
+def run_with_module(body, preamble="import os, socket"):
     [glue] = Path("copy.foreign").glob("**/fitter.py")
     shutil.rmtree(glue.parent / "__pycache__", ignore_errors=True)
-    glue.write_text(f"import os, socket\nfrom stet import *\ndef fit(folder):\n{textwrap.indent(body, '    ')}\n")
+    glue.write_text(f"{preamble}\nfrom stet import *\ndef fit(folder):\n{textwrap.indent(body, '    ')}\n")
     command = ["./copy", "--archive", "archive", "day.csv"]
     return subprocess.run(command, capture_output=True, text=True, timeout=60)
 
@@ -105,6 +105,12 @@ class FaultyModuleTest(unittest.TestCase):
             with self.subTest(body):
                 result = run_with_module(body)
                 self.assert_refused(result)
+
+    def test_a_module_that_crashes_as_it_is_loaded_gives_no_estimate(self):
+        # The runtime loads the module before main starts, so this exit code is its own.
+        result = run_with_module("return Fit([Weight('a', 10_000)], 1, 1)", preamble="import no_such_module")
+        self.assertEqual((result.returncode, result.stdout), (2, ""))
+        self.assertIn("the foreign module src/fitter can't start", result.stderr)
 
 
 if __name__ == "__main__":
