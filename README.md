@@ -61,7 +61,7 @@ The operating system's sandbox lets the module read only the archive folder, Pyt
 - A pillow that's missing or bad is listed as left out, and every reason that's given is true.
 - Each pillow that the weights or the day name has one share or one entry among those left out, and never both. No other name has either.
 
-**Proved of a run:** nothing of the report is printed until the day has been read and the fit accepted. It's then made from that day and that fit. The day is read from where the command line says. A run ends without a report only if the day can't be read or isn't accepted, there's no fit or no estimate, or a write fails. The proof stops where the estimate and the two lists are laid out as text.
+**Proved of a run:** nothing of the report is printed until the day has been read and the fit accepted. It's then made from that day and that fit. The day is read from where the command line says. Short of a crash, a run fails only if the day can't be read or isn't accepted, there's no fit or no estimate, or a write fails. The proof stops where the estimate and the two lists are laid out as text.
 
 **Only tested:**
 - All of the Python, including that its weights fit best. The built program is compared with a separate model, on exact blends and on noisy archives with blank cells, bad cells and different columns each winter. The fit is also compared on pillows that are nearly alike.

@@ -37,6 +37,9 @@ fn read_day(file: cli.File?) -> Day {
     }
   }
 
+  // It reads the file that it's given, or standard input if there's none.
+  claim before io.reader_or_stdin(path) { identical(path, file?.path()) }
+
   // Text that could be read is refused only if parse refuses it.
   claim if fails {
     readings.parse failed _ or every io.Reader.read_all(_) returned bytes { bytes.utf8() is none }
@@ -87,6 +90,11 @@ fn run(options: Options) {
 
   // Output is blamed only if it couldn't be written.
   claim if fails Failure { cause: :output_lost, .. } { io.write_stdout failed _ }
+
+  // Nothing else makes it fail, apart from there being no estimate.
+  claim if fails and not (fails Failure { cause: :no_usable_pillow, .. }) {
+    read_day failed _ or fitter.fit failed _ or io.write_stdout failed _
+  }
 
   // The report is made from that day and that fit.
   claim if succeeds {
