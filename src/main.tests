@@ -9,6 +9,10 @@ fn with_tool(scene: fn()) { scenarios.run(main, autostart: false, files: [], sce
 
 fn run_day(rows: Str) -> CommandResult { run_command(archive, input: "pillow,swe,flag\n{rows}") }
 
+fn run_on(folder: Str, rows: Str) -> CommandResult {
+  run_command("--archive testdata/{folder}", input: "pillow,swe,flag\n{rows}")
+}
+
 fn refusal(exit_code: u8, message: Str) -> CommandResult {
   CommandResult { exit_code, stderr: "snow-course: {message}\n" }
 }
@@ -62,6 +66,115 @@ test "with no usable pillow, it gives the reasons and no estimate" with scenario
     expect run_day("a,100,bad\ndead,5,\n") == CommandResult {
       ..refusal(1, "there's no estimate, since no pillow that has weight has a good reading"),
       stdout: "Left out  Reason\na         flagged bad\nb         missing\ndead      its fitted weight is zero\n",
+    }
+  })
+}
+
+test "a pillow that's new at the last visit doesn't cost the others their record" with scenarios {
+  with_tool(() => {
+    stdout = """
+      Estimate: 200.00
+
+      Pillow     Reading  Weight  Share
+      Gin Flat    180.00    7500   7500
+      Ostrander   260.00    2500   2500
+
+      Left out  Reason
+      Tenaya    too few visits to fit
+      Dana      not in the archive
+
+      Weights and shares are in parts per 10,000.
+      Fitted on 5 of 5 visits.
+
+      """
+
+    rows = "Gin Flat,180,\nOstrander,260,ok\nTenaya,300,\nDana,90,\n"
+    expect run_on("new_pillow", rows) == CommandResult { stdout }
+  })
+}
+
+test "a pillow is kept if it leaves half of the longest record" with scenarios {
+  with_tool(() => {
+    stdout = """
+      Estimate: 120.00
+
+      Pillow  Reading  Weight  Share
+      Alpha    100.00    6000   6000
+      Beta     150.00    4000   4000
+
+      Left out  Reason
+      Gamma     too few visits to fit
+
+      Weights and shares are in parts per 10,000.
+      Fitted on 3 of 7 visits.
+
+      """
+
+    rows = "Alpha,100,\nBeta,150,\nGamma,500,\n"
+    expect run_on("half_record", rows) == CommandResult { stdout }
+  })
+}
+
+test "a pillow is kept if it leaves ten visits, but not nine" with scenarios {
+  with_tool(() => {
+    stdout = """
+      Estimate: 130.00
+
+      Pillow  Reading  Weight  Share
+      Alpha    100.00    7000   7000
+      Beta     200.00    3000   3000
+
+      Left out  Reason
+      Gamma     too few visits to fit
+
+      Weights and shares are in parts per 10,000.
+      Fitted on 10 of 24 visits.
+
+      """
+
+    rows = "Alpha,100,\nBeta,200,\nGamma,50,\n"
+    expect run_on("ten_visits", rows) == CommandResult { stdout }
+  })
+}
+
+test "the first name wins a tie of records, and a later pillow can still be kept" with scenarios {
+  with_tool(() => {
+    stdout = """
+      Estimate: 70.50
+
+      Pillow  Reading  Weight  Share
+      Alpha     60.00    5000   5000
+      Gamma     81.00    5000   5000
+
+      Left out  Reason
+      Beta      too few visits to fit
+
+      Weights and shares are in parts per 10,000.
+      Fitted on 1 of 4 visits.
+
+      """
+
+    rows = "Alpha,60,\nBeta,500,\nGamma,81,\n"
+    expect run_on("tied_records", rows) == CommandResult { stdout }
+  })
+}
+
+test "a pillow that's set aside gives no estimate, and is still missing or bad" with scenarios {
+  with_tool(() => {
+    stdout = """
+      Left out    Reason
+      Dana        flagged bad
+      Gin Flat    missing
+      Ostrander   flagged bad
+      Tenaya      too few visits to fit
+      White Wolf  too few visits to fit
+
+      """
+
+    rows = "Gin Flat,,\nOstrander,-99.9,bad\nDana,0,bad\nTenaya,300,\nWhite Wolf,280,\n"
+    expect run_on("three_new_pillows", rows) == CommandResult {
+      ..refusal(1, "there's no estimate, since no pillow that has weight has a good reading"),
+      stdout,
     }
   })
 }
