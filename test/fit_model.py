@@ -17,11 +17,23 @@ def whole_parts(proportions):
     return parts
 
 
+def visits_with(pillows, visits):
+    """Returns the visits that have the course and all of these pillows. A visit has only its good readings."""
+    return [visit for visit in visits if {"course", *pillows} <= set(visit)]
+
+
+def records(visits):
+    return {pillow: len(visits_with([pillow], visits)) for pillow in set().union(*visits) - {"course"}}
+
+
 def usable_visits(visits):
-    """Returns the pillows that can have weight, and the visits to fit on. A visit has only its good readings."""
-    measured = [visit for visit in visits if "course" in visit]
-    pillows = sorted(set().union(*measured) - {"course"})
-    return pillows, [visit for visit in measured if set(pillows) <= set(visit)]
+    """Returns the pillows that are kept, and the visits to fit on."""
+    record, kept = records(visits), []
+    for pillow in sorted(sorted(record), key=record.get, reverse=True):
+        count = len(visits_with([pillow, *kept], visits))
+        if record[pillow] > 0 and (count >= 10 or count >= Fraction(max(record.values()), 2)):
+            kept.append(pillow)
+    return sorted(kept), visits_with(kept, visits)
 
 
 def errors(weights, visits):

@@ -20,6 +20,14 @@ import fit_model
 # Their order by code point isn't the alphabet's, and one needs quotes in CSV.
 NAMES = ["Gin Flat", "Tenaya", "dana", "Agnew, Upper", "Étang"]
 
+REASONS = {
+    "good": "its fitted weight is zero",
+    "set aside": "too few visits to fit",
+    "bad": "flagged bad",
+    "blank": "missing",
+    "absent": "missing",
+}
+
 
 def written(hundredths):
     return f"{hundredths // 100}.{hundredths % 100:02}"
@@ -65,6 +73,22 @@ def noisy_winters(rng, pillows, winters, visits, depth, gaps):
     return archive
 
 
+def without_column(winter, dropped):
+    columns, rows = winter
+    others = [column for column in columns if column != dropped]
+    return others, [{column: row[column] for column in others} for row in rows]
+
+
+def staggered_winters(rng, pillows):
+    """Returns up to 16 winters, over which pillows are put in and taken out."""
+    winters = noisy_winters(rng, pillows, rng.randint(1, 16), (2, 4), 100_000, rng.choice([0, 0.03, 0.1]))
+    for pillow in pillows:
+        first, last = (rng.choice([0, rng.randrange(len(winters))]) for _ in range(2))
+        for at in [*range(first), *range(len(winters) - last // 2, len(winters))]:
+            winters[at] = without_column(winters[at], pillow)
+    return winters
+
+
 def write_winters(rng, folder, winters):
     for at, (columns, rows) in enumerate(winters):
         header = rng.sample(["date", *columns], len(columns) + 1)
@@ -102,11 +126,11 @@ def run(folder, day):
     return result.returncode, [re.split(" {2,}", line) for line in result.stdout.splitlines() if line], result.stderr
 
 
-def expected_run(weights, day, visits_used, visits):
+def expected_run(weights, day, visits_used, visits, set_aside=()):
     states = {pillow: day[pillow][0] if pillow in day else "absent" for pillow in sorted(weights)}
     used = [pillow for pillow, state in states.items() if state == "good" and weights[pillow] > 0]
-    reasons = {"good": "its fitted weight is zero", "bad": "flagged bad", "blank": "missing", "absent": "missing"}
-    left_out = [[pillow, reasons[state]] for pillow, state in states.items() if pillow not in used]
+    states |= {pillow: "set aside" for pillow in set_aside if states[pillow] == "good"}
+    left_out = [[pillow, REASONS[state]] for pillow, state in states.items() if pillow not in used]
     left_out += [[pillow, "not in the archive"] for pillow in day if pillow not in weights]
     left_out_table = [["Left out", "Reason"], *left_out] if left_out else [["No pillow was left out."]]
     if not used:
@@ -144,32 +168,32 @@ class ExactBlendTest(unittest.TestCase):
 
 
 class NoisyArchiveTest(unittest.TestCase):
-    def check_course(self, rng, folder):
+    def check_course(self, rng, folder, names, winters):
         """Returns the kinds of case that this course turned out to be."""
-        # Shallow snow makes ties, and visits that leave the weights open.
-        depth, gaps = rng.choice([4, 40, 100_000, 100_000]), rng.choice([0.03, 0.1, 0.2])
-        names = rng.sample(NAMES, rng.randint(1, len(NAMES)))
-        winters = noisy_winters(rng, names, rng.randint(1, 5), (0, 5), depth, gaps)
         write_winters(rng, folder, winters)
         day = random_day(rng, [*names, "Newcomer"])
         visits = good_readings(winters)
         pillows, complete = fit_model.usable_visits(visits)
-        if not pillows or not complete:
-            no_pairs = "no .csv file has a visit with good readings of the course and a pillow"
-            no_overlap = "no visit has a good reading from every pillow, so remove a pillow's column"
-            message = no_overlap if pillows else no_pairs
+        if not pillows:
+            message = "no .csv file has a visit with good readings of the course and a pillow"
             self.assertEqual(run(folder, day), (2, [], f"snow-course: {folder}: {message}\n"))
-            return {"no overlap" if pillows else "no pairs"}
+            return {"no pairs"}
 
         best = fit_model.best_weights(pillows, complete)
         weights = dict.fromkeys(named_pillows(winters), 0) | fit_model.whole_parts(best)
-        expected = expected_run(weights, day, len(complete), len(visits))
+        expected = expected_run(weights, day, len(complete), len(visits), set(weights) - set(pillows))
         self.assertEqual(run(folder, day), expected)
+        records = fit_model.records(visits)
+        paired, longest = [pillow for pillow in records if records[pillow]], max(records.values())
         kinds = {
             "no estimate": expected[0] == 1,
             "visits left out": len(complete) < len(visits),
             "columns differ": len({frozenset(columns) for columns, rows in winters if rows}) > 1,
-            "never paired": len(pillows) < len(weights),
+            "never paired": len(paired) < len(weights),
+            "no overlap": not fit_model.visits_with(paired, visits),
+            "set aside": len(pillows) < len(paired),
+            "just half": 2 * len(complete) == longest < 20,
+            "just ten": len(complete) == 10 and longest > 20,
             "held at zero": len(best) < len(pillows),
             "fewer visits than pillows": len(complete) < len(best),
             "inexact blend of three or more": len(best) > 2 and any(fit_model.errors(best, complete)),
@@ -180,10 +204,26 @@ class NoisyArchiveTest(unittest.TestCase):
         reached = Counter()
         for seed in range(200):
             with self.subTest(seed=seed), tempfile.TemporaryDirectory() as folder:
-                reached.update(self.check_course(random.Random(seed), folder))
+                rng = random.Random(seed)
 
-        # All nine kinds of case came up, and more than once.
-        self.assertEqual(sum(count > 1 for count in reached.values()), 9, reached)
+                # Shallow snow makes ties, and visits that leave the weights open.
+                depth, gaps = rng.choice([4, 40, 100_000, 100_000]), rng.choice([0.03, 0.1, 0.2])
+                names = rng.sample(NAMES, rng.randint(1, len(NAMES)))
+                winters = noisy_winters(rng, names, rng.randint(1, 5), (0, 5), depth, gaps)
+                reached.update(self.check_course(rng, folder, names, winters))
+
+        # All but "just ten", which needs a longer record, came up more than once.
+        self.assertEqual(sum(count > 1 for count in reached.values()), 11, reached)
+
+    def test_pillows_that_come_and_go(self):
+        reached = Counter()
+        for seed in range(100):
+            with self.subTest(seed=seed), tempfile.TemporaryDirectory() as folder:
+                rng = random.Random(seed)
+                reached.update(self.check_course(rng, folder, NAMES, staggered_winters(rng, NAMES)))
+
+        for kind in ["set aside", "no overlap", "just half", "just ten"]:
+            self.assertGreater(reached[kind], 1, reached)
 
     def test_a_century_of_monthly_visits_and_twenty_five_pillows(self):
         rng, names = random.Random(0), [f"p{at:02}" for at in range(25)]
@@ -200,7 +240,41 @@ class NoisyArchiveTest(unittest.TestCase):
         best = fit_model.best_of_any_sign(chosen, complete)
         self.assertTrue(fit_model.is_best(best, pillows, complete))
         weights = dict.fromkeys(names, 0) | fit_model.whole_parts(best)
-        self.assertEqual(result, expected_run(weights, day, len(complete), len(visits)))
+        self.assertEqual(result, expected_run(weights, day, len(complete), len(visits), set(names) - set(pillows)))
+
+
+class ShortRecordTest(unittest.TestCase):
+    """What must hold of a fit, however its pillows are chosen."""
+
+    def run_winters(self, winters):
+        with tempfile.TemporaryDirectory() as folder:
+            write_winters(random.Random(0), folder, winters)
+            return run(folder, {pillow: ("good", 1000 * at) for at, pillow in enumerate(NAMES)})
+
+    def test_gaps_never_prevent_a_fit_or_leave_it_few_visits(self):
+        for seed in range(100, 160):
+            with self.subTest(seed=seed):
+                winters = staggered_winters(random.Random(seed), NAMES)
+                longest = max(fit_model.records(good_readings(winters)).values(), default=0)
+                code, lines, message = self.run_winters(winters)
+                self.assertEqual(code, 0 if longest else 2, message)
+                if longest:
+                    visits_used = int(lines[-1][0].split()[2])
+                    self.assertGreaterEqual(visits_used, min(10, longest / 2))
+
+    def test_a_pillow_that_is_set_aside_has_no_say(self):
+        tried = 0
+        for seed in range(160, 190):
+            winters = staggered_winters(random.Random(seed), NAMES)
+            code, lines, _ = self.run_winters(winters)
+            for pillow in [line[0] for line in lines if line[1:] == ["too few visits to fit"]]:
+                tried += 1
+                with self.subTest(seed=seed, pillow=pillow):
+                    new_code, new_lines, _ = self.run_winters([without_column(winter, pillow) for winter in winters])
+                    new_lines.remove([pillow, "not in the archive"])
+                    self.assertEqual((new_code, new_lines), (code, [line for line in lines if line[0] != pillow]))
+
+        self.assertGreater(tried, 30)
 
 
 if __name__ == "__main__":
