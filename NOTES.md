@@ -2,7 +2,6 @@
 
 ## Open questions about the spec
 - **What if every pillow that has weight is missing or bad?** There's no proportion to follow, even if a pillow of weight zero did report. The command refuses to estimate, and doesn't invent weights.
-- **How should the fit treat gaps in the archive?** It uses only the visits at which the course and every pillow have a good reading, and the report says how many those were. So a pillow with a short record shortens the record of all: one visit with a new pillow takes the example from 7 visits to 1, and its estimate from 219.34 to 231.08. The alternative is to give no weight to a pillow until it has some least number of visits.
 - **Should a name that doesn't match stop the run?** It doesn't. With `Gin flat` for `Gin Flat`, the example's estimate is 262.07, with one name listed as missing and the other as not in the archive. An accent that's encoded another way, or a zero-width character, does the same, though the names look alike. The alternatives are to refuse a pillow that isn't in the archive, or to match names loosely.
 - **Is it enough that the module can't read my other files?** The sandbox still lets it learn that one exists, and its size, and lets it read the system's programs and libraries. To hide those too, run the command in a container.
 - **Can a reading be negative?** Taken as no: it's a logger's code such as -99.9, or drift. It's refused unless it's flagged bad.
@@ -14,13 +13,15 @@
 4. The estimate is never below the lowest reading that was used, nor above the highest.
 5. There's an estimate whenever a pillow that has weight has a good reading, and never otherwise.
 6. The Python module can read the archive folder and none of my other files, and can change nothing.
+7. If any visit has good readings of the course and a pillow, gaps never prevent a fit, and it uses at least 10 visits or at least half of the longest record.
+8. A pillow that's set aside has no say. Its weight is zero, or the fit is refused, and taking its column out of the archive changes no other pillow's weight.
 
 ## Other rules
-- A pillow whose fitted weight is zero, or that isn't in the archive, is listed as left out. Its reading doesn't count as one that was used.
+- A pillow that's set aside, whose fitted weight is zero, or that isn't in the archive, is listed as left out. Its reading doesn't count as one that was used.
 - Weights and shares are rounded to whole parts by largest remainder. Pillows are in order of their names' code points, and the earlier one wins a tie.
 - Half a hundredth in the estimate is rounded up.
-- Of weights that fit equally well, as with twin pillows or very few visits, the most even are chosen. One complete visit is enough for a fit.
-- A pillow that never has a good reading beside a good hand measurement gets weight zero, and its gaps don't rule out any visit.
+- Of weights that fit equally well, as with twin pillows or very few visits, the most even are chosen.
+- A pillow whose record is 0 is always set aside. If every record is 0, the archive is refused.
 - The archive's files may have different columns, and a pillow that a file lacks is missing there. A file with no visits adds no pillow. Subfolders, hidden files and names that don't end in .csv are ignored. Any other entry has to be a regular file, or a link to one in or below the folder. Anything else, such as a pipe or a link that leads out, stops the run.
 - A date may be in the archive only once, and a pillow in a day's readings only once.
 - Names, headings and flags are case-sensitive. Blank rows, and spaces of any kind around a cell's text, are ignored in both files, and so are extra columns in the day's readings. A space outside a cell's quotes stops the run.

@@ -28,7 +28,9 @@ Use one unit throughout, such as millimeters or inches. A reading is a number fr
     date,course,Gin Flat,Ostrander,Tenaya,White Wolf
     2025-04-29,561,402,749,bad,590
 
-The fit finds the nonnegative weights, adding up to one, with the least squared error over the visits that have every reading.
+A pillow's *record* is the number of visits at which both it and the course have a good reading. The pillows are taken in order of record, longest first, and by name on a tie. Each is kept if it, the course and the pillows kept so far all have good readings at 10 visits or more, or at half of the longest record or more. Otherwise it's *set aside* with weight zero, and on a day when it has a good reading, it's left out as `too few visits to fit`.
+
+The fit finds the kept pillows' nonnegative weights, adding up to one, with the least squared error over the visits that have them all. "Fitted on" counts those visits.
 
 **The day's readings** are a CSV file, or standard input if none is named. The flag is `ok`, `bad` or blank. A pillow is missing if its `swe` is blank or it has no row.
 
@@ -45,7 +47,7 @@ The fit finds the nonnegative weights, adding up to one, with the least squared 
 | 4 | The report couldn't be written. |
 
 ## How sure it is
-**Checked on every run:** the module's weights are nonnegative and add up to exactly 10,000, each names a different pillow, and the visits used are at least one and no more than the visits counted. It's proved that no other weights reach the estimate. The names and counts aren't compared with the archive, which only the module reads.
+**Checked on every run:** the module's weights are nonnegative and add up to exactly 10,000, each names a different pillow, a pillow that's set aside has none, and the visits used are at least one and no more than the visits counted. It's proved that no other weights reach the estimate. The names and counts aren't compared with the archive, which only the module reads.
 
 The operating system's sandbox lets the module read only the archive folder, Python itself and the system's programs and libraries, and write no file. It can still learn that another file exists, and its size.
 
@@ -64,7 +66,8 @@ The operating system's sandbox lets the module read only the archive folder, Pyt
 **Proved of a run:** nothing of the report is printed until the day has been read and the fit accepted. It's then made from that day and that fit. The day is read from where the command line says. Short of a crash, a run fails only if the day can't be read or isn't accepted, there's no fit or no estimate, or a write fails. The proof stops where the estimate and the two lists are laid out as text.
 
 **Only tested:**
-- All of the Python, including that its weights fit best. The built program is compared with a separate model, on exact blends and on noisy archives with blank cells, bad cells and different columns each winter. The fit is also compared on pillows that are nearly alike.
+- All of the Python, including which pillows are set aside and that its weights fit best. The built program is compared with a separate model, on exact blends and on noisy archives with blank cells, bad cells and different columns each winter, and with pillows that come and go. The fit is also compared on pillows whose readings are nearly the same.
+- That gaps never prevent a fit or leave it too few visits, and that taking out the column of a pillow that's set aside changes no other weight.
 - That a pillow's name is read the same way in the archive as in the day's readings.
 - That the module is given the folder that was named, that a valid fit is accepted, and that the sandbox refuses reads and changes.
 - Which share is rounded up.

@@ -6,7 +6,7 @@ from stet import BadArchive, Fit, Weight
 def fit(folder: str) -> Fit:
     try:
         visits = archive.read(folder)
-        pillows, complete = archive.paired(visits)
+        pillows, complete = archive.choose_pillows(visits)
     except archive.ArchiveError as error:
         raise BadArchive(str(error)) from error
 
@@ -14,6 +14,6 @@ def fit(folder: str) -> Fit:
     columns = [[visit.pillows[pillow] for visit in complete] for pillow in pillows]
     parts = dict(zip(pillows, least_squares.fit(course, columns), strict=True))
 
-    # A pillow that was never paired with the course has no weight.
     named = sorted({pillow for visit in visits for pillow in visit.pillows})
-    return Fit([Weight(pillow, parts.get(pillow, 0)) for pillow in named], len(visits), len(complete))
+    weights = [Weight(pillow, parts.get(pillow, 0), is_set_aside=pillow not in parts) for pillow in named]
+    return Fit(weights, len(visits), len(complete))

@@ -24,6 +24,7 @@ pub fn fit(archive: grants.Readable) -> Fit {
   claim if succeeds {
     result.weights.all(weight => weight.parts >= 0)
       and result.weights.sum(weight => weight.parts) == 10_000
+      and result.weights.all(weight => not weight.is_set_aside or weight.parts == 0)
       and result.weights.all_distinct(weight => weight.pillow)
       and 1 <= result.visits_used <= result.visits
   }

@@ -1,11 +1,11 @@
 // These tests call the real Python module, in its sandbox.
 
-test "the weights are fitted on the visits that have every reading" {
+test "the weights are fitted on the visits that have every kept pillow" {
   expect fit(grants.readable("testdata/gaps")) == Fit {
     weights: [
       Weight { pillow: "a", parts: 7000 },
       Weight { pillow: "b", parts: 3000 },
-      Weight { pillow: "dead", parts: 0 },
+      Weight { pillow: "dead", parts: 0, is_set_aside: true },
     ],
     visits: 5,
     visits_used: 2,
@@ -16,9 +16,16 @@ test "an archive with nothing to fit on is refused" {
   expect fit(grants.readable("testdata/no_pairs")) fails BadArchive {
     message: "no .csv file has a visit with good readings of the course and a pillow",
   }
+}
 
-  expect fit(grants.readable("testdata/no_overlap")) fails BadArchive {
-    message: "no visit has a good reading from every pillow, so remove a pillow's column",
+test "of two pillows that never report together, one is fitted" {
+  expect fit(grants.readable("testdata/no_overlap")) == Fit {
+    weights: [
+      Weight { pillow: "a", parts: 10_000 },
+      Weight { pillow: "b", parts: 0, is_set_aside: true },
+    ],
+    visits: 2,
+    visits_used: 1,
   }
 }
 

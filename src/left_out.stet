@@ -6,6 +6,7 @@ import ./weights { Weight, are_valid }
 pub table Reason | text: Str {
   missing        | "missing"
   bad            | "flagged bad"
+  set_aside      | "too few visits to fit"
   no_weight      | "its fitted weight is zero"
   not_in_archive | "not in the archive"
 }
@@ -14,13 +15,17 @@ pub data LeftOut { pillow: Text, reason: Reason }
 
 spec fn is_true(entry: LeftOut, weights: [Weight], day: Day) -> Bool {
   reading = day.get(entry.pillow)
-  is_fitted = weights.any(weight => weight.pillow == entry.pillow)
+  is_in_archive = weights.any(weight => weight.pillow == entry.pillow)
   match entry.reason {
-    :missing => is_fitted and reading is none | some(:missing)
-    :bad => is_fitted and reading is some(:bad)
+    :missing => is_in_archive and reading is none | some(:missing)
+    :bad => is_in_archive and reading is some(:bad)
+    :set_aside => reading is some(:good(_))
+      and weights.any(weight => weight.pillow == entry.pillow and weight.is_set_aside)
     :no_weight => reading is some(:good(_))
-      and weights.any(weight => weight.pillow == entry.pillow and weight.parts == 0)
-    :not_in_archive => not is_fitted and reading is not none
+      and weights.any(
+        weight => weight.pillow == entry.pillow and weight.parts == 0 and not weight.is_set_aside
+      )
+    :not_in_archive => not is_in_archive and reading is not none
   }
 }
 
@@ -28,6 +33,7 @@ fn reason_for(weight: Weight, day: Day) -> Reason? {
   match day.get(weight.pillow) {
     none | some(:missing) => :missing
     some(:bad) => :bad
+    some(:good(_)) if weight.is_set_aside => :set_aside
     some(:good(_)) => if weight.parts > 0 { none } else { :no_weight }
   }
 }

@@ -5,6 +5,7 @@ test "each pillow that's left out has its reason" {
     Weight { pillow: "flagged", parts: 3000 },
     Weight { pillow: "used", parts: 4000 },
     Weight { pillow: "weightless", parts: 0 },
+    Weight { pillow: "young", parts: 0, is_set_aside: true },
   ]
 
   day: Day = Map.of_pairs([
@@ -13,6 +14,7 @@ test "each pillow that's left out has its reason" {
     ("flagged", :bad),
     ("used", :good(1)),
     ("weightless", :good(1)),
+    ("young", :good(1)),
   ])
 
   expect list(weights, day) == [
@@ -20,6 +22,7 @@ test "each pillow that's left out has its reason" {
     LeftOut { pillow: "blank", reason: :missing },
     LeftOut { pillow: "flagged", reason: :bad },
     LeftOut { pillow: "weightless", reason: :no_weight },
+    LeftOut { pillow: "young", reason: :set_aside },
     LeftOut { pillow: "new", reason: :not_in_archive },
   ]
 }

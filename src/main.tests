@@ -2,7 +2,7 @@
 import server/scenarios { CommandResult, run_command, start_command, write_file }
 import ./fitter { Fitter }
 
-// The weights fitted to this archive are 7000 for a, 3000 for b and 0 for dead.
+// The weights fitted to this archive are 7000 for a and 3000 for b, and dead is set aside.
 const archive = "--archive testdata/gaps"
 
 fn with_tool(scene: fn()) { scenarios.run(main, autostart: false, files: [], scene) }
@@ -27,7 +27,7 @@ test "it prints the estimate, the shares and the pillows left out" with scenario
       b        200.50    3000   3000
 
       Left out  Reason
-      dead      its fitted weight is zero
+      dead      too few visits to fit
       new       not in the archive
 
       Weights and shares are in parts per 10,000.
@@ -65,7 +65,7 @@ test "with no usable pillow, it gives the reasons and no estimate" with scenario
   with_tool(() => {
     expect run_day("a,100,bad\ndead,5,\n") == CommandResult {
       ..refusal(1, "there's no estimate, since no pillow that has weight has a good reading"),
-      stdout: "Left out  Reason\na         flagged bad\nb         missing\ndead      its fitted weight is zero\n",
+      stdout: "Left out  Reason\na         flagged bad\nb         missing\ndead      too few visits to fit\n",
     }
   })
 }

@@ -17,6 +17,8 @@ expect not accepts([-1, 10_000, 1])
 // These would add up to 10,000 if the sum wrapped around.
 expect not accepts([Int.max_value(), Int.max_value(), 10_002])
 
+expect not are_valid([Weight { pillow: "a", parts: 10_000, is_set_aside: true }])
+
 expect accepts_names("B", "A", "a")
 expect not accepts_names("A", "A", "B") and not accepts_names("A", "B", "A")
 expect not accepts_names("A", "", "B")

@@ -58,6 +58,9 @@ class FaultyModuleTest(unittest.TestCase):
             with self.subTest(names):
                 self.assert_refused(run_with_weights([2500, 2500, 5000], names))
 
+    def test_a_pillow_that_is_set_aside_cannot_have_weight(self):
+        self.assert_refused(run_with_module("return Fit([Weight('a', 9999), Weight('b', 1, True)], 1, 1)"))
+
     def test_an_impossible_count_of_visits_is_refused(self):
         for visits, visits_used in [(1, 7), (1, 2), (1, 0), (0, 0), (1, -1)]:
             with self.subTest(visits=visits, visits_used=visits_used):

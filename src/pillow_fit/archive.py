@@ -4,6 +4,7 @@ import datetime
 import os
 import re
 import stat
+from collections import Counter
 from dataclasses import dataclass
 from decimal import Decimal
 from fractions import Fraction
@@ -12,6 +13,9 @@ from pathlib import Path
 # A number has the same form and range here as in a day's readings.
 NUMBER = re.compile(r"[+-]?([0-9]+\.?[0-9]*|\.[0-9]+)([eE][+-]?[0-9]{1,3})?")
 MAX_HUNDREDTHS = 2**63 - 1
+
+# A pillow that leaves this many visits to fit on is kept, however long the others' records are.
+ENOUGH_VISITS = 10
 
 # Unicode's White_Space, which is what's trimmed from a day's cells. A name has to come out the same in both.
 SPACES = " \t\n\v\f\r\x85\xa0\u1680\u2028\u2029\u202f\u205f\u3000" + "".join(map(chr, range(0x2000, 0x200B)))
@@ -45,17 +49,21 @@ def read(folder):
     return list(visits.values())
 
 
-def paired(visits):
-    """Returns the pillows that were ever paired with the course, sorted, and the visits that have them all."""
+def choose_pillows(visits):
+    """Returns the pillows to fit, sorted, and the visits that have them all. The others are set aside."""
     measured = [visit for visit in visits if visit.course is not None]
-    pillows = {pillow for visit in measured for pillow, reading in visit.pillows.items() if reading is not None}
-    if not pillows:
+    records = Counter(pillow for visit in measured for pillow, reading in visit.pillows.items() if reading is not None)
+    if not records:
         raise ArchiveError("no .csv file has a visit with good readings of the course and a pillow")
 
-    complete = [visit for visit in measured if all(visit.pillows.get(pillow) is not None for pillow in pillows)]
-    if not complete:
-        raise ArchiveError("no visit has a good reading from every pillow, so remove a pillow's column")
-    return sorted(pillows), complete
+    longest = max(records.values())
+    kept, complete = [], measured
+    for pillow in sorted(records, key=lambda pillow: (-records[pillow], pillow)):
+        remaining = [visit for visit in complete if visit.pillows.get(pillow) is not None]
+        if len(remaining) >= ENOUGH_VISITS or 2 * len(remaining) >= longest:
+            kept.append(pillow)
+            complete = remaining
+    return sorted(kept), complete
 
 
 def add_file(visits, folder, name):
