@@ -179,6 +179,23 @@ test "a pillow that's set aside gives no estimate, and is still missing or bad" 
   })
 }
 
+test "a misspelled name in the day's readings is refused" with scenarios {
+  cells = each("180,", "180,ok", ",", "-99.9,bad")
+  with_tool(() => {
+    expect run_on("two_pillows", "Gin flat,{cells}\nOstrander,260,\n") == refusal(
+      2,
+      `the day's "Gin flat" and the archive's "Gin Flat" differ only in spaces or capitals`,
+    )
+  })
+}
+
+test "an archive that spells a pillow in two ways is refused" with scenarios {
+  with_tool(() => {
+    expect run_on("respelled", "Gin Flat,180,\nOstrander,260,\n")
+      == refusal(2, `the archive's "Gin Flat" and "GinFlat" differ only in spaces or capitals`)
+  })
+}
+
 test "bad input exits with 2, and says where the fault is" with scenarios {
   with_tool(() => {
     expect run_command("{archive} x") == refusal(2, "x: no such file or folder")
