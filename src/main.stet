@@ -8,6 +8,7 @@ import system
 import ./estimate { estimate }
 import ./fitter { Fit }
 import ./left_out
+import ./names
 import ./readings { Day }
 import ./report
 
@@ -79,6 +80,13 @@ fn run(options: Options) {
   // Nothing is printed until the day has been read and the fit accepted.
   claim before io.write_stdout(_) { readings.parse returned _ and fitter.fit returned _ }
   claim never uses Console except [io.write_stdout]
+
+  // Nor is anything printed if a name is alike to one of the archive's.
+  claim before io.write_stdout(_) {
+    any readings.parse(_) returned day {
+      any fitter.fit(_) returned fit { names.none_are_alike(fit.weights, day) }
+    }
+  }
 
   // The day is read from where the user said.
   claim before read_day(file) { identical(file, options.day) }

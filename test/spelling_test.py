@@ -1,6 +1,7 @@
 #!/usr/bin/env python3
 """The archive and the day are read in different languages. Tests that the built program finds a pillow in both."""
 import os
+import random
 import subprocess
 import unittest
 from pathlib import Path
@@ -16,11 +17,16 @@ def written(rows, before="", after=""):
     return "".join(",".join(before + cell + after for cell in row) + "\n" for row in rows)
 
 
-def run(archive, day):
+def run_files(archive, day, later_winter=""):
     Path("archive").mkdir(exist_ok=True)
     Path("archive/visits.csv").write_bytes(archive.encode())
+    Path("archive/winter.csv").write_bytes(later_winter.encode())
     command = [os.environ["PROGRAM"], "--archive", "archive"]
-    result = subprocess.run(command, input=day.encode(), capture_output=True, timeout=60)
+    return subprocess.run(command, input=day.encode(), capture_output=True, timeout=60)
+
+
+def run(archive, day):
+    result = run_files(archive, day)
     return result.returncode, result.stdout.decode()
 
 
@@ -50,6 +56,42 @@ class SpellingTest(unittest.TestCase):
                 archive, day = (written(rows).replace("Gin Flat", f'"{char}G{char}"') for rows in (ARCHIVE, DAY))
                 code, report = run(archive, day)
                 self.assertEqual((code, report.splitlines()[0]), (0, "Estimate: 13.00"))
+
+
+class AlikeNamesTest(unittest.TestCase):
+    def runs_with(self, name, other):
+        """Gives the archive a pillow, and puts the other name in each place that a name can be."""
+        archive, day = (written(rows).replace("Gin Flat", name) for rows in (ARCHIVE, DAY))
+        yield run_files(archive, f"{day}{other},1,\n")
+        yield run_files(archive, f"pillow,swe,flag\nb,20,\n{other},,bad\n")
+        yield run_files(archive.replace(",c\n", f",{other}\n"), day)
+        yield run_files(archive, day, f"date,course,{other}\n2026-02-01,,\n")
+
+    def test_a_name_with_other_spaces_or_capitals_is_refused(self):
+        rng = random.Random(0)
+        for name in ["Gin Flat", "AZ az", "Étang 2", "Snow " * 400 + "Flat"]:
+            for _ in range(4):
+                letters = [rng.choice([char, char.swapcase()]) if char.isascii() else char for char in name]
+                other = "".join(char.strip() + " " * rng.choice([0, 0, 1, 2]) for char in letters).strip()
+                for result in self.runs_with(name, other):
+                    with self.subTest(other[:30]):
+                        self.assertEqual((result.returncode, result.stdout), (2, b""))
+                        self.assertIn(f'"{name}"', result.stderr.decode())
+                        self.assertIn(f'"{other}"', result.stderr.decode())
+
+    def test_a_name_that_differs_in_any_other_way_is_another_pillow(self):
+        pairs = [("Gin Flat", f"Gin{char}Flat") for char in "\t\xa0_"] + [("Gin Flat", "Gin Flats")]
+        for name, other in pairs + [("Étang", "étang"), ("K2", "\u212a2"), ("x@", "x`"), ("x[", "x{")]:
+            with self.subTest(other):
+                self.assertEqual([result.returncode for result in self.runs_with(name, other)], [0, 0, 0, 0])
+
+    def test_names_that_only_the_day_has_may_be_alike(self):
+        code, report = run(written(ARCHIVE), written(DAY) + "Dana,1,\ndana,1,\n")
+        self.assertEqual((code, report.count("not in the archive")), (0, 2))
+
+    def test_a_file_with_no_visits_has_no_pillow_to_be_alike(self):
+        result = run_files(written(ARCHIVE), written(DAY), "date,course,GinFlat\n")
+        self.assertEqual(result.returncode, 0)
 
 
 if __name__ == "__main__":
