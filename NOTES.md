@@ -2,7 +2,6 @@
 
 ## Open questions about the spec
 - **What if every pillow that has weight is missing or bad?** There's no proportion to follow, even if a pillow of weight zero did report. The command refuses to estimate, and doesn't invent weights.
-- **Should a name that doesn't match stop the run?** It doesn't. With `Gin flat` for `Gin Flat`, the example's estimate is 262.07, with one name listed as missing and the other as not in the archive. An accent that's encoded another way, or a zero-width character, does the same, though the names look alike. The alternatives are to refuse a pillow that isn't in the archive, or to match names loosely.
 - **Is it enough that the module can't read my other files?** The sandbox still lets it learn that one exists, and its size, and lets it read the system's programs and libraries. To hide those too, run the command in a container.
 - **Can a reading be negative?** Taken as no: it's a logger's code such as -99.9, or drift. It's refused unless it's flagged bad.
 
@@ -11,10 +10,11 @@
 2. A pillow that's missing or flagged bad has no say in the estimate, and is listed as left out.
 3. The weight of such a pillow goes to the others in proportion to their weights, and the shares still add up to exactly 10,000.
 4. The estimate is never below the lowest reading that was used, nor above the highest.
-5. There's an estimate whenever a pillow that has weight has a good reading, and never otherwise.
+5. For input that isn't refused, there's an estimate whenever a pillow that has weight has a good reading, and never otherwise.
 6. The Python module can read the archive folder and none of my other files, and can change nothing.
 7. If any visit has good readings of the course and a pillow, gaps never prevent a fit, and it uses at least 10 visits or at least half of the longest record.
 8. A pillow that's set aside has no say. Its weight is zero, or the fit is refused, and taking its column out of the archive changes no other pillow's weight.
+9. No estimate is printed when a name is alike to one of the archive's.
 
 ## Other rules
 - A pillow that's set aside, whose fitted weight is zero, or that isn't in the archive, is listed as left out. Its reading doesn't count as one that was used.
@@ -24,6 +24,7 @@
 - A pillow whose record is 0 is always set aside. If every record is 0, the archive is refused.
 - The archive's files may have different columns, and a pillow that a file lacks is missing there. A file with no visits adds no pillow. Subfolders, hidden files and names that don't end in .csv are ignored. Any other entry has to be a regular file, or a link to one in or below the folder. Anything else, such as a pipe or a link that leads out, stops the run.
 - A date may be in the archive only once, and a pillow in a day's readings only once.
+- Two alike names that only the day has are both listed as not in the archive. Names are compared last, so any other fault in the input is reported first.
 - Names, headings and flags are case-sensitive. Blank rows, and spaces of any kind around a cell's text, are ignored in both files, and so are extra columns in the day's readings. A space outside a cell's quotes stops the run.
 - The day's header has to name pillow, swe and flag once each, even if no row follows. An empty file is a day on which every pillow is missing.
 - A value that's flagged bad isn't read, so it may be anything. Any other value or flag that can't be understood stops the run.

@@ -38,11 +38,15 @@ The fit finds the kept pillows' nonnegative weights, adding up to one, with the 
     Gin Flat,183,
     Tenaya,-99.9,bad
 
+**Spell each pillow the same way everywhere.** Two names are *alike* if they differ only in plain spaces and in the case of A to Z, as `Gin Flat`, `Gin flat` and `GinFlat` do. The input is refused, with both spellings, if a pillow in the day's readings is alike to one of the archive's, or if two of the archive's are alike.
+
+Other misspellings aren't caught. `Gin Falt`, or a name with another accent or an invisible character, is another pillow. In the day's readings it's listed as `not in the archive`, and the estimate is made without it. In the archive it has a record of its own. So read the list of pillows left out.
+
 | Exit code | Meaning |
 |-|-|
 | 0 | The estimate was printed. |
 | 1 | No pillow that has weight has a good reading. Only the pillows left out are printed. |
-| 2 | The command line, the readings or the archive can't be used, or the Python module can't be loaded. |
+| 2 | The command line, the readings or the archive can't be used, two names are alike, or the Python module can't be loaded. |
 | 3 | The Python module crashed while fitting, or its answer was refused. |
 | 4 | The report couldn't be written. |
 
@@ -63,12 +67,12 @@ The operating system's sandbox lets the module read only the archive folder, Pyt
 - A pillow that's missing or bad is listed as left out, and every reason that's given is true.
 - Each pillow that the weights or the day name has one share or one entry among those left out, and never both. No other name has either.
 
-**Proved of a run:** nothing of the report is printed until the day has been read and the fit accepted. It's then made from that day and that fit. The day is read from where the command line says. Short of a crash, a run fails only if the day can't be read or isn't accepted, there's no fit or no estimate, or a write fails. The proof stops where the estimate and the two lists are laid out as text.
+**Proved of a run:** nothing of the report is printed until the day has been read and the fit accepted. It's then made from that day and that fit. Nothing of it is printed if a name in the day or the fit is alike to one in the fit. The day is read from where the command line says. Short of a crash, a run fails only if the day can't be read or isn't accepted, there's no fit or no estimate, there's such a pair of names, or a write fails. The proof stops where the estimate and the two lists are laid out as text.
 
 **Only tested:**
 - All of the Python, including which pillows are set aside and that its weights fit best. The built program is compared with a separate model, on exact blends and on noisy archives with blank cells, bad cells and different columns each winter, and with pillows that come and go. The fit is also compared on pillows whose readings are nearly the same.
 - That gaps never prevent a fit or leave it too few visits, and that taking out the column of a pillow that's set aside changes no other weight.
-- That a pillow's name is read the same way in the archive as in the day's readings.
+- That the fit names every pillow of the archive, and that a name is read the same way there as in the day's readings. Catching alike names relies on both.
 - That the module is given the folder that was named, that a valid fit is accepted, and that the sandbox refuses reads and changes.
 - Which share is rounded up.
 - The command line, the report's layout, the messages with their line numbers, and the exit codes.

@@ -91,9 +91,11 @@ fn run(options: Options) {
   // The day is read from where the user said.
   claim before read_day(file) { identical(file, options.day) }
 
-  // Input is blamed only if the day was refused or there was no fit.
+  // Input is blamed only if the day was refused, there was no fit or two names are alike.
   claim if fails Failure { cause: :bad_input | :no_weights, .. } {
-    read_day failed _ or fitter.fit failed _
+    read_day failed _ or fitter.fit failed _ or any readings.parse(_) returned day {
+      any fitter.fit(_) returned fit { not names.none_are_alike(fit.weights, day) }
+    }
   }
 
   // Output is blamed only if it couldn't be written.
@@ -101,7 +103,12 @@ fn run(options: Options) {
 
   // Nothing else makes it fail, apart from there being no estimate.
   claim if fails and not (fails Failure { cause: :no_usable_pillow, .. }) {
-    read_day failed _ or fitter.fit failed _ or io.write_stdout failed _
+    read_day failed _
+      or fitter.fit failed _
+      or io.write_stdout failed _
+      or any readings.parse(_) returned day {
+        any fitter.fit(_) returned fit { not names.none_are_alike(fit.weights, day) }
+      }
   }
 
   // The report is made from that day and that fit.
@@ -126,6 +133,10 @@ fn run(options: Options) {
 
   day = read_day(options.day)
   fit = fit_weights(options)
+  if names.find_alike(fit.weights, day) is some(pair) {
+    fail Failure { cause: :bad_input, message: "{pair}" }
+  }
+
   unused = left_out.list(fit.weights, day)
   found = estimate(fit.weights, day) else {
     print(report.left_out_table(unused))
