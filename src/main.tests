@@ -211,6 +211,22 @@ test "bad input exits with 2, and says where the fault is" with scenarios {
   })
 }
 
+test "a stray quote in the archive is blamed on its own line" with scenarios {
+  with_tool(() => {
+    expect run_on("stray_quote", "Gin Flat,180,\nOstrander,260,\n")
+      == refusal(2, "testdata/stray_quote: 2026.csv: line 3: unexpected end of data")
+  })
+}
+
+test "a day's stray quote is found even if a later row's quote closes it" with scenarios {
+  with_tool(() => {
+    expect run_day("a,1,\nb,\"2,\nc,3,\n\"Agnew, Upper\",4,\n") == refusal(
+      2,
+      "standard input: in the row that begins on line 3, there's text after a cell's closing quote, on line 5 (a quote inside a quoted cell has to be doubled)",
+    )
+  })
+}
+
 test "refused weights exit with 3, and nothing is printed" with scenarios {
   Fitter.fit.answer_next(:malformed)
   with_tool(() => {
