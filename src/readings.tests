@@ -61,6 +61,28 @@ test "a fault's line counts blank rows, and line breaks in a cell" {
   expect parse("\n,\npillow\na\n") fails InvalidRow { line: 3, problem: :bad_header }
 }
 
+test "any fault's message first names the line on which its row begins" {
+  before = "pillow,swe,flag\n" + each("", "\n\n", ",,\n", "\"a\nz\",1,\n")
+  row = each(
+    "b,\"1,",
+    "\"b\n\",\"1,",
+    "\"b\n\"x,1,",
+    "\"b\n\",1\",",
+    "\"b\n\",x,",
+    "b,1\",",
+    "b,x,",
+  )
+  text = before + row + each("", "\nc,1,\n", "\n\n\"c\",1,\n")
+  _ = parse(text.replace("\n", each("\n", "\r\n"))) catch e {
+    message = "{e}"
+    (_, after) = message.cut_text("line ")
+    expect after?.first_bytes(1).to_int() == 1 + before.count("\n")
+    return
+  }
+
+  panic("the text should be refused")
+}
+
 test "any water equivalent is read as it was written" (swe: Swe) {
   expect parse_rows("a,{swe},\n") == Map.of_pairs([("a", :good(swe))])
 }

@@ -1,5 +1,6 @@
 #!/usr/bin/env python3
 """Tests how the Python module reads an archive."""
+import itertools
 import os
 import sys
 import tempfile
@@ -80,6 +81,30 @@ class ArchiveTest(unittest.TestCase):
         ]:
             with self.subTest(message):
                 self.assert_refused({"x.csv": contents}, f"x.csv: {message}")
+
+    def test_a_fault_names_the_line_on_which_its_row_begins(self):
+        faulty_headers = ['date,"course,a', '"date\n",a', 'date,course,"a\n",a', 'date,"course\n", "a"']
+        faulty_rows = [
+            '2025-02-01,"1,1',
+            '2025-02-01,"1\n","1',
+            '2025-02-01,"1\n"x,1',
+            '2025-02-01,"1\n", "1"',
+            '2025-02-01,"1\n\n"',
+            '2025-02-30,"1\n",1',
+            '2025-01-01,"1\n",1',
+            '2025-02-01,x,"1\n"',
+            "2025-02-01,x,1",
+            '2025-02-01,"1' + "\n1" * 70_000,
+        ]
+        start = 'date,course,"a\n"\n2025-01-01,"\n1",1\n'
+        cases = [("", row) for row in faulty_headers] + [(start, row) for row in faulty_rows]
+        blanks = ["", "\n\n", ',,\n"\n"\n']
+        endings = ["", "\n", "\n\n2025-03-01,1,1\n", '\n2025-03-01,"1",1\n']
+        for (before, row), blank, ending, newline in itertools.product(cases, blanks, endings, ["\n", "\r\n", "\r"]):
+            line = 1 + (before + blank).count("\n")
+            contents = (before + blank + row + ending).replace("\n", newline).encode()
+            with self.subTest(contents[:100]), self.assertRaisesRegex(ArchiveError, f"^x.csv: line {line}: "):
+                read({"x.csv": contents})
 
     def test_a_name_that_is_not_utf8_can_be_reported(self):
         message = "\ufffd.csv: line 1: the header needs the columns date and course"
