@@ -28,4 +28,5 @@
 - Names, headings and flags are case-sensitive. Blank rows, and spaces of any kind around a cell's text, are ignored in both files, and so are extra columns in the day's readings. A space outside a cell's quotes stops the run.
 - The day's header has to name pillow, swe and flag once each, even if no row follows. An empty file is a day on which every pillow is missing.
 - A value that's flagged bad isn't read, so it may be anything. Any other value or flag that can't be understood stops the run.
+- A fault in a row of either file names the line on which that row begins. If a day's misplaced quote is found on a later line, the message gives that line too. A file that isn't UTF-8 is named without a line.
 - When the module crashes or its answer is refused, a trace comes before the command's message on standard error.

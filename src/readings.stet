@@ -29,6 +29,19 @@ pub InvalidRow is Shown {
   fn text(self) -> LogLine { "line {@line}: {@problem.message}" }
 }
 
+// The row that begins on `line` isn't CSV. After a stray quote, that may only show on a later line.
+pub data InvalidCsv { line: Int, error: csv.ParseError }
+
+pub InvalidCsv is Shown {
+  fn text(self) -> Text {
+    if @line == @error.line {
+      "{@error}"
+    } else {
+      "in the row that begins on line {@line}, {@error}"
+    }
+  }
+}
+
 spec fn filled(table: [List<Text>]) -> [List<Text>] {
   table.filter(row => not row.all(text => text.is_blank()))
 }
@@ -152,6 +165,13 @@ fn invalid_row(text: Str, at: Size, problem: Problem) -> InvalidRow {
   InvalidRow { line: reader.line, problem }
 }
 
+// Reads the text again, to find the line on which the row that isn't CSV starts.
+fn invalid_csv(text: Str, error: csv.ParseError) -> InvalidCsv {
+  var reader = csv.reader(text, ',')
+  while reader.next() catch _ { false } {}
+  InvalidCsv { line: reader.line, error }
+}
+
 // Reads CSV that has the columns pillow, swe and flag.
 pub fn parse(text: Str) -> Day {
   // Each row's pillow has the reading that the row gives it, and there are no other readings.
@@ -169,7 +189,8 @@ pub fn parse(text: Str) -> Day {
   // The text is refused only if it isn't CSV, or its header or a row is at fault.
   claim succeeds == (csv.rows(text, ',') returns table and is_valid_table(filled(table)))
 
-  rows = csv.rows(text, ',').filter(row => is_filled(row))
+  all_rows = csv.rows(text, ',') catch e { fail invalid_csv(text, e) }
+  rows = all_rows.filter(row => is_filled(row))
   header = rows.first() else return Map()
   columns = find_columns(header) catch problem { fail invalid_row(text, 0, problem) }
   var day: Day = Map()

@@ -37,7 +37,11 @@ expect parse_rows("a,1,\na,1,bad\n") fails InvalidRow { line: 3, problem: :repea
 expect parse_rows(" ,1,\n") fails InvalidRow { line: 2, problem: :no_name }
 expect parse_rows("a,1\n") fails InvalidRow { line: 2, problem: :wrong_size }
 expect parse_rows("a,1,,bad\n") fails InvalidRow { line: 2, problem: :wrong_size }
-expect parse_rows("a,1,\"\n") fails csv.ParseError { line: 2, kind: :unclosed_quote }
+
+expect parse_rows("a,1,\"\n") fails InvalidCsv {
+  line: 2,
+  error: csv.ParseError { line: 2, kind: :unclosed_quote },
+}
 
 test "the header has to name each column once" {
   text = each("pillow,swe,flags\na,1,bad\n", "pillow,swe,flag, flag\na,1,,bad\n", "pillow,swe\n")

@@ -76,36 +76,48 @@ def add_file(visits, folder, name):
         if not path.resolve().is_relative_to(Path(folder).resolve()):
             raise OSError(None, "it's a link that leads out of the folder")
         with open(path, encoding="utf-8-sig", newline="") as file:
-            reader = csv.reader(file, strict=True)
-            add_rows(visits, reader)
+            add_rows(visits, csv.reader(file, strict=True))
     except OSError as error:
         raise ArchiveError(f"{shown}: {error.strerror}") from error
     except UnicodeDecodeError as error:
         raise ArchiveError(f"{shown}: it isn't UTF-8") from error
-    except (ArchiveError, csv.Error) as error:
-        raise ArchiveError(f"{shown}: line {reader.line_num}: {error}") from error
+    except ArchiveError as error:
+        raise ArchiveError(f"{shown}: {error}") from error
 
 
 def add_rows(visits, reader):
-    trimmed = ([trim(cell) for cell in row] for row in reader)
-    rows = (row for row in trimmed if any(row))
-    header = next(rows, None)
-    if header is None:
-        return
-    if "date" not in header or "course" not in header:
-        raise ArchiveError("the header needs the columns date and course")
-    if "" in header or len(set(header)) != len(header):
-        raise ArchiveError("each column needs a name of its own")
+    header = None
+    line = 1  # Where the row being read begins. The reader only knows where it has stopped.
+    try:
+        for cells in reader:
+            row = [trim(cell) for cell in cells]
+            if any(row):
+                if header is None:
+                    header = parse_header(row)
+                else:
+                    add_visit(visits, header, row)
+            line = reader.line_num + 1
+    except (ArchiveError, csv.Error) as error:
+        raise ArchiveError(f"line {line}: {error}") from error
 
-    for row in rows:
-        if len(row) != len(header):
-            raise ArchiveError(f"expected {len(header)} cells, but found {len(row)}")
-        cells = dict(zip(header, row))
-        date = parse_date(cells.pop("date"))
-        if date in visits:
-            raise ArchiveError(f"the visit of {date} is in the archive twice")
-        readings = {column: parse_reading(column, cell) for column, cell in cells.items()}
-        visits[date] = Visit(course=readings.pop("course"), pillows=readings)
+
+def parse_header(row):
+    if "date" not in row or "course" not in row:
+        raise ArchiveError("the header needs the columns date and course")
+    if "" in row or len(set(row)) != len(row):
+        raise ArchiveError("each column needs a name of its own")
+    return row
+
+
+def add_visit(visits, header, row):
+    if len(row) != len(header):
+        raise ArchiveError(f"expected {len(header)} cells, but found {len(row)}")
+    cells = dict(zip(header, row))
+    date = parse_date(cells.pop("date"))
+    if date in visits:
+        raise ArchiveError(f"the visit of {date} is in the archive twice")
+    readings = {column: parse_reading(column, cell) for column, cell in cells.items()}
+    visits[date] = Visit(course=readings.pop("course"), pillows=readings)
 
 
 def trim(cell):
