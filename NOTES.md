@@ -1,17 +1,15 @@
 # Notes
 
 ## Open questions about the spec
-- **What if every pillow that has weight is missing or bad?** There's no proportion to follow, even if a pillow of weight zero did report. The command refuses to estimate, and doesn't invent weights.
-- **Is it enough that the module can't read my other files?** The sandbox still lets it learn that one exists, and its size, and lets it read the system's programs and libraries. To hide those too, run the command in a container.
-- **Can a reading be negative?** Taken as no: it's a logger's code such as -99.9, or drift. It's refused unless it's flagged bad.
+- **Should a retired pillow be able to set aside the working ones?** It can. The longest record is always kept, even if it ended years ago, and a pillow that replaced it with little overlap is set aside. If that's all of the working pillows, there's no estimate on any day, until one of them has the longest record or the old column is taken out of the archive. The alternative is to choose among the pillows that report that day.
 
 ## Rules that must always hold
 1. Fitted weights are accepted only if none is negative and they add up to exactly 10,000. Each has to name a pillow, and no pillow may have two. The visits used have to be at least one, and no more than the archive is said to have.
 2. A pillow that's missing or flagged bad has no say in the estimate, and is listed as left out.
 3. The weight of such a pillow goes to the others in proportion to their weights, and the shares still add up to exactly 10,000.
 4. The estimate is never below the lowest reading that was used, nor above the highest.
-5. For input that isn't refused, there's an estimate whenever a pillow that has weight has a good reading, and never otherwise.
-6. The Python module can read the archive folder and none of my other files, and can change nothing.
+5. For input that isn't refused, there's an estimate whenever a pillow that has weight has a good reading, and never otherwise. A pillow of weight zero doesn't stand in, even if it's the only one that reported.
+6. The Python module can read the archive folder and none of my other files, and can change nothing. It may learn that they exist.
 7. If any visit has good readings of the course and a pillow, gaps never prevent a fit, and it uses at least 10 visits or at least half of the longest record.
 8. A pillow that's set aside has no say. Its weight is zero, or the fit is refused, and taking its column out of the archive changes no other pillow's weight.
 9. No estimate is printed when a name is alike to one of the archive's.
@@ -27,6 +25,7 @@
 - Two alike names that only the day has are both listed as not in the archive. Names are compared last, so any other fault in the input is reported first.
 - Names, headings and flags are case-sensitive. Blank rows, and spaces of any kind around a cell's text, are ignored in both files, and so are extra columns in the day's readings. A space outside a cell's quotes stops the run.
 - The day's header has to name pillow, swe and flag once each, even if no row follows. An empty file is a day on which every pillow is missing.
+- A negative reading is refused unless it's flagged bad.
 - A value that's flagged bad isn't read, so it may be anything. Any other value or flag that can't be understood stops the run.
 - A fault in a row of either file names the line on which that row begins. If a day's misplaced quote is found on a later line, the message gives that line too. A file that isn't UTF-8 is named without a line.
 - When the module crashes or its answer is refused, a trace comes before the command's message on standard error.
