@@ -64,7 +64,7 @@ The operating system's sandbox lets the module read only the archive folder, Pyt
 - The shares add up to exactly 10,000. Each is less than one part from its exact proportion, and never below the pillow's own weight.
 - The estimate is the mean of those pillows' readings, weighted by their shares, to the nearest hundredth. Working it out can't overflow.
 - It lies between the lowest and the highest reading that was used.
-- A pillow that's missing or bad is listed as left out, and every reason that's given is true.
+- A pillow that's missing or bad is listed as left out, and every reason that's given is true, taking the module's word for which pillows the archive has and which were set aside.
 - Each pillow that the weights or the day name has one share or one entry among those left out, and never both. No other name has either.
 
 **Proved of a run:** nothing of the report is printed until the day has been read and the fit accepted. It's then made from that day and that fit. Nothing of it is printed if a name in the day or the fit is alike to one in the fit. The day is read from where the command line says. Short of a crash, a run fails only if the day can't be read or isn't accepted, there's no fit or no estimate, there's such a pair of names, or a write fails. The proof stops where the estimate and the two lists are laid out as text.
