@@ -1,7 +1,7 @@
 # Notes
 
 ## Open questions about the spec
-- **Should a retired pillow be able to set aside the working ones?** It can. The longest record is always kept, even if it ended years ago, and a pillow that replaced it with little overlap is set aside. If that's all of the working pillows, there's no estimate on any day, until one of them has the longest record or the old column is taken out of the archive. The alternative is to choose among the pillows that report that day.
+None.
 
 ## Rules that must always hold
 1. Fitted weights are accepted only if none is negative and they add up to exactly 10,000. Each has to name a pillow, and no pillow may have two. The visits used have to be at least one, and no more than the archive is said to have.
@@ -10,16 +10,24 @@
 4. The estimate is never below the lowest reading that was used, nor above the highest.
 5. For input that isn't refused, there's an estimate whenever a pillow that has weight has a good reading, and never otherwise. A pillow of weight zero doesn't stand in, even if it's the only one that reported.
 6. The Python module can read the archive folder and none of my other files, and can change nothing. It may learn that they exist.
-7. If any visit has good readings of the course and a pillow, gaps never prevent a fit, and it uses at least 10 visits or at least half of the longest record.
+7. If any visit has good readings of the course and a pillow that isn't excluded, gaps never prevent a fit, and it uses at least 10 visits or at least half of the longest record.
 8. A pillow that's set aside has no say. Its weight is zero, or the fit is refused, and taking its column out of the archive changes no other pillow's weight.
-9. No estimate is printed when a name is alike to one of the archive's.
+9. No estimate is printed when a name is alike to one of the archive's, even if one of the two is excluded.
+10. A checked visit's estimate is what an ordinary run would give from the same readings, with that winter taken out of the archive. No hand measurement from that winter has a say in it.
+11. Each winter's weights have to pass the same test as today's. If any are refused, the exit code is 3 and nothing is printed on standard output.
+12. An excluded pillow has no say in any number that's printed.
 
 ## Other rules
 - A pillow that's set aside, whose fitted weight is zero, or that isn't in the archive, is listed as left out. Its reading doesn't count as one that was used.
 - Weights and shares are rounded to whole parts by largest remainder. Pillows are in order of their names' code points, and the earlier one wins a tie.
 - Half a hundredth in the estimate is rounded up.
 - Of weights that fit equally well, as with twin pillows or very few visits, the most even are chosen.
-- A pillow whose record is 0 is always set aside. If every record is 0, the archive is refused.
+- A pillow whose record is 0 is always set aside. If every record is 0, not counting the pillows that are excluded, the archive is refused.
+- The choice of pillows never depends on the day, so a retired pillow can set aside the working ones until it's excluded.
+- `date`, `course` and a heading in a file with no visits aren't pillows, so `--without` refuses them. An unknown name is reported before a pillow's cell that isn't a number.
+- A row that has text only in excluded columns is a blank row. An excluded column's cells still have to be there, and be valid CSV.
+- A pillow that only one winter has can be excluded, and that winter is still checked.
+- In a check, a pillow that has a good reading today but no share can still have a share in a past visit's estimate.
 - The archive's files may have different columns, and a pillow that a file lacks is missing there. A file with no visits adds no pillow. Subfolders, hidden files and names that don't end in .csv are ignored. Any other entry has to be a regular file, or a link to one in or below the folder. Anything else, such as a pipe or a link that leads out, stops the run.
 - A date may be in the archive only once, and a pillow in a day's readings only once.
 - Two alike names that only the day has are both listed as not in the archive. Names are compared last, so any other fault in the input is reported first.
