@@ -42,11 +42,17 @@ The fit finds the kept pillows' nonnegative weights, adding up to one, with the 
 
 Other misspellings aren't caught. `Gin Falt`, or a name with another accent or an invisible character, is another pillow. In the day's readings it's listed as `not in the archive`, and the estimate is made without it. In the archive it has a record of its own. So read the list of pillows left out.
 
+## Excluding a pillow
+`--without NAME` excludes one of the archive's pillows, by its exact name, and may be repeated. Every fit is made as if that column weren't in the archive. Its cells aren't read as numbers, so a column of notes can be excluded too. The pillow is left out as `excluded`, whatever its reading, but its row in the day's readings still has to be valid, and alike names are still refused.
+
+**Exclude a pillow once it's retired.** The choice of pillows never depends on the day, so a retired one with a long record can set aside those that replaced it, and leave you with no estimate.
+
+## Exit codes
 | Exit code | Meaning |
 |-|-|
 | 0 | The estimate was printed. |
 | 1 | No pillow that has weight has a good reading. Only the pillows left out are printed. |
-| 2 | The command line, the readings or the archive can't be used, two names are alike, or the Python module can't be loaded. |
+| 2 | The command line, the readings or the archive can't be used, two names are alike, `--without` names no pillow of the archive, or the Python module can't be loaded. |
 | 3 | The Python module crashed while fitting, or its answer was refused. |
 | 4 | The report couldn't be written. |
 

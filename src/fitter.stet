@@ -12,14 +12,20 @@ pub data BadArchive { message: Text }
 // The module's answer was refused, or it gave none.
 pub data NoValidWeights {}
 
-pub port Fitter {
-  fit(archive: grants.Readable) readonly within forever -> ok(Fit) | failed(BadArchive)
-    guarded claim if result is :ok(answer) {
-      are_valid(answer.weights) and 1 <= answer.visits_used <= answer.visits
-    }
+fn is_acceptable(answer: Fit, excluded: [Text]) -> Bool {
+  are_valid(answer.weights)
+    and 1 <= answer.visits_used <= answer.visits
+    and answer.weights.all(weight => weight.is_excluded == excluded.has(weight.pillow))
+    and excluded.all(pillow => answer.weights.any(weight => weight.pillow == pillow))
 }
 
-pub fn fit(archive: grants.Readable) -> Fit {
+pub port Fitter {
+  fit(archive: grants.Readable, excluded: [Text]) readonly within forever
+    -> ok(Fit) | failed(BadArchive)
+    guarded claim if result is :ok(answer) { is_acceptable(answer, excluded) }
+}
+
+pub fn fit(archive: grants.Readable, excluded: [Text]) -> Fit {
   // Whatever the module does, no other weights get past this function.
   claim if succeeds {
     result.weights.all(weight => weight.parts >= 0)
@@ -29,13 +35,21 @@ pub fn fit(archive: grants.Readable) -> Fit {
       and 1 <= result.visits_used <= result.visits
   }
 
+  // The pillows that are excluded are just those that were named, and they have no weight.
+  claim if succeeds {
+    result.weights.all(weight => weight.is_excluded == excluded.has(weight.pillow))
+      and excluded.all(
+        pillow => result.weights.any(weight => weight.pillow == pillow and weight.parts == 0)
+      )
+  }
+
   // The fit is the module's own answer, unchanged.
   claim if succeeds {
-    any Fitter.fit(_) returned :ok(answer) { result == answer }
+    any Fitter.fit(_, _) returned :ok(answer) { result == answer }
   }
 
   // An answer that breaks the guarded claim is a panic, and so is a crash in Python.
-  reply = tasks.isolated(() => Fitter.fit(archive)) catch _ { fail NoValidWeights {} }
+  reply = tasks.isolated(() => Fitter.fit(archive, excluded)) catch _ { fail NoValidWeights {} }
   match reply {
     :ok(answer) => answer
     :failed(problem) => fail problem

@@ -4,6 +4,7 @@ import ./readings { Day }
 import ./weights { Weight, are_valid }
 
 pub table Reason | text: Str {
+  excluded       | "excluded"
   missing        | "missing"
   bad            | "flagged bad"
   set_aside      | "too few visits to fit"
@@ -17,6 +18,7 @@ spec fn is_true(entry: LeftOut, weights: [Weight], day: Day) -> Bool {
   reading = day.get(entry.pillow)
   is_in_archive = weights.any(weight => weight.pillow == entry.pillow)
   match entry.reason {
+    :excluded => weights.any(weight => weight.pillow == entry.pillow and weight.is_excluded)
     :missing => is_in_archive and reading is none | some(:missing)
     :bad => is_in_archive and reading is some(:bad)
     :set_aside => reading is some(:good(_))
@@ -30,6 +32,7 @@ spec fn is_true(entry: LeftOut, weights: [Weight], day: Day) -> Bool {
 }
 
 fn reason_for(weight: Weight, day: Day) -> Reason? {
+  if weight.is_excluded { return :excluded }
   match day.get(weight.pillow) {
     none | some(:missing) => :missing
     some(:bad) => :bad
@@ -49,7 +52,14 @@ pub fn list(weights: [Weight], day: Day) -> List<LeftOut> {
     }
   }
 
-  // So is one that only the day has.
+  // One that's excluded is listed as that, whatever its reading.
+  claim every weight in weights {
+    if weight.is_excluded {
+      result.any(entry => entry.pillow == weight.pillow and entry.reason is :excluded)
+    }
+  }
+
+  // One that only the day has is listed too.
   claim every pillow, _ in day {
     weights.any(weight => weight.pillow == pillow) or result.any(entry => entry.pillow == pillow)
   }

@@ -27,6 +27,16 @@ test "each pillow that's left out has its reason" {
   ]
 }
 
+test "an excluded pillow is listed as that, whatever its reading" (reading: readings.Reading?) {
+  weights = [
+    Weight { pillow: "a", parts: 0, is_excluded: true },
+    Weight { pillow: "b", parts: 10_000 },
+  ]
+  var day: Day = Map.of_pairs([("b", :good(1))])
+  if reading is some(given) { day["a"] = given }
+  expect list(weights, day) == [LeftOut { pillow: "a", reason: :excluded }]
+}
+
 test "every pillow either has a share or is left out" (
   a: readings.Reading?,
   b: readings.Reading?,

@@ -1,4 +1,4 @@
-// snow-course --archive FOLDER [READINGS]
+// snow-course --archive FOLDER [--without NAME]... [READINGS]
 //
 // Estimates a snow course's water equivalent from one day's readings of the pillows near it.
 import cli
@@ -14,13 +14,18 @@ import ./report
 
 // Estimates a snow course's water equivalent from nearby pillows.
 data Options {
-  archive: cli.File,  // the course's past paired readings, as CSV files
-  day: cli.File?,     // one day's CSV of pillow, swe and flag (default: standard input)
+  archive: cli.File,           // the course's past paired readings, as CSV files
+  without: List<cli.AnyText>,  // exclude this pillow of the archive
+  day: cli.File?,              // one day's CSV of pillow, swe and flag (default: standard input)
 }
 
 // The archive has to stay an option. If it were an operand, Python would be granted the readings
 // too.
-Options is cli.Cli { archive as "--archive FOLDER", day as "READINGS" }
+Options is cli.Cli {
+  archive as "--archive FOLDER", without as "--without NAME", day as "READINGS"
+}
+
+fn Options.excluded(self) -> List<Text> { @without.map(name => name.text()) }
 
 table Cause        | exit_code: u8 {
   no_usable_pillow | 1
@@ -56,7 +61,7 @@ fn read_day(file: cli.File?) -> Day {
 }
 
 fn fit_weights(options: Options) -> Fit {
-  fitter.fit(grants.readable(options.archive.path())) catch e {
+  fitter.fit(grants.readable(options.archive.path()), options.excluded()) catch e {
     fail match e {
       fitter.BadArchive(problem) => Failure {
         cause: :bad_input,
@@ -84,7 +89,7 @@ fn run(options: Options) {
   // Nor is anything printed if a name is alike to one of the archive's.
   claim before io.write_stdout(_) {
     any readings.parse(_) returned day {
-      any fitter.fit(_) returned fit { names.none_are_alike(fit.weights, day) }
+      any fitter.fit(_, _) returned fit { names.none_are_alike(fit.weights, day) }
     }
   }
 
@@ -94,7 +99,7 @@ fn run(options: Options) {
   // Input is blamed only if the day was refused, there was no fit or two names are alike.
   claim if fails Failure { cause: :bad_input | :no_weights, .. } {
     read_day failed _ or fitter.fit failed _ or any readings.parse(_) returned day {
-      any fitter.fit(_) returned fit { not names.none_are_alike(fit.weights, day) }
+      any fitter.fit(_, _) returned fit { not names.none_are_alike(fit.weights, day) }
     }
   }
 
@@ -107,14 +112,14 @@ fn run(options: Options) {
       or fitter.fit failed _
       or io.write_stdout failed _
       or any readings.parse(_) returned day {
-        any fitter.fit(_) returned fit { not names.none_are_alike(fit.weights, day) }
+        any fitter.fit(_, _) returned fit { not names.none_are_alike(fit.weights, day) }
       }
   }
 
   // The report is made from that day and that fit.
   claim if succeeds {
     any readings.parse(_) returned day {
-      any fitter.fit(_) returned fit {
+      any fitter.fit(_, _) returned fit {
         estimate(fit.weights, day) is some(found)
           and io.printed() == report.text(found, left_out.list(fit.weights, day), fit)
       }
@@ -124,7 +129,7 @@ fn run(options: Options) {
   // If there's no estimate, the pillows left out are all that's printed.
   claim if fails Failure { cause: :no_usable_pillow, .. } {
     any readings.parse(_) returned day {
-      any fitter.fit(_) returned fit {
+      any fitter.fit(_, _) returned fit {
         estimate(fit.weights, day) is none
           and io.printed() == report.left_out_table(left_out.list(fit.weights, day))
       }

@@ -18,6 +18,7 @@ expect not accepts([-1, 10_000, 1])
 expect not accepts([Int.max_value(), Int.max_value(), 10_002])
 
 expect not are_valid([Weight { pillow: "a", parts: 10_000, is_set_aside: true }])
+expect not are_valid([Weight { pillow: "a", parts: 10_000, is_excluded: true }])
 
 expect accepts_names("B", "A", "a")
 expect not accepts_names("A", "A", "B") and not accepts_names("A", "B", "A")

@@ -16,18 +16,18 @@ from pillow_fit.archive import ArchiveError, Visit
 HEADER = b"date,course,a\n"
 
 
-def read(files):
+def read(files, excluded=frozenset()):
     with tempfile.TemporaryDirectory() as folder:
         for name, contents in files.items():
             Path(folder, name).parent.mkdir(exist_ok=True)
             Path(folder, name).write_bytes(contents)
-        return archive.read(folder)
+        return archive.read(folder, excluded)
 
 
 class ArchiveTest(unittest.TestCase):
-    def assert_refused(self, files, message):
+    def assert_refused(self, files, message, excluded=frozenset()):
         with self.assertRaises(ArchiveError) as caught:
-            read(files)
+            read(files, excluded)
         self.assertEqual(str(caught.exception), message)
 
     def test_each_file_has_its_own_columns(self):
@@ -105,6 +105,22 @@ class ArchiveTest(unittest.TestCase):
             contents = (before + blank + row + ending).replace("\n", newline).encode()
             with self.subTest(contents[:100]), self.assertRaisesRegex(ArchiveError, f"^x.csv: line {line}: "):
                 read({"x.csv": contents})
+
+    def test_an_excluded_column_has_no_readings_and_makes_no_row_a_visit(self):
+        contents = b'date,notes,course,a\n2025-02-01,"icy, late",1,2\n,new tube,,\n2025-03-01,7,3,4\n'
+        self.assertEqual(
+            read({"x.csv": contents}, {"notes"}),
+            [Visit(100, {"notes": None, "a": 200}), Visit(300, {"notes": None, "a": 400})],
+        )
+
+    def test_an_excluded_column_still_needs_its_cell(self):
+        files = {"x.csv": b"date,course,a,notes\n2025-02-01,1,2,\n2025-03-01,1,2\n"}
+        self.assert_refused(files, "x.csv: line 3: expected 4 cells, but found 3", {"notes"})
+
+    def test_unknown_names_are_reported_before_the_notes_that_they_leave_in(self):
+        files = {"x.csv": b"date,course,a,notes\n2025-02-01,1,2,windy\n", "y.csv": b"date,course,unvisited\n"}
+        message = 'there\'s no pillow named "Notes" or "unvisited" to exclude'
+        self.assert_refused(files, message, {"a", "Notes", "unvisited"})
 
     def test_a_name_that_is_not_utf8_can_be_reported(self):
         message = "\ufffd.csv: line 1: the header needs the columns date and course"

@@ -24,11 +24,11 @@ def setUpModule():
     Path("archive/link.csv").symlink_to("../private.txt")
 
 
-def run_with_module(body, preamble="import os, socket"):
+def run_with_module(body, preamble="import os, socket", options=()):
     [glue] = Path("copy.foreign").glob("**/fitter.py")
     shutil.rmtree(glue.parent / "__pycache__", ignore_errors=True)
-    glue.write_text(f"{preamble}\nfrom stet import *\ndef fit(folder):\n{textwrap.indent(body, '    ')}\n")
-    command = ["./copy", "--archive", "archive", "day.csv"]
+    glue.write_text(f"{preamble}\nfrom stet import *\ndef fit(folder, excluded):\n{textwrap.indent(body, '    ')}\n")
+    command = ["./copy", "--archive", "archive", "day.csv", *options]
     return subprocess.run(command, capture_output=True, text=True, timeout=60)
 
 
@@ -60,6 +60,21 @@ class FaultyModuleTest(unittest.TestCase):
 
     def test_a_pillow_that_is_set_aside_cannot_have_weight(self):
         self.assert_refused(run_with_module("return Fit([Weight('a', 9999), Weight('b', 1, True)], 1, 1)"))
+
+    def test_just_the_pillows_that_were_named_are_excluded_and_they_have_no_weight(self):
+        def run_without_b(weights):
+            return run_with_module(f"return Fit([{weights}], 1, 1)", options=["--without", "b"])
+
+        self.assertEqual(run_without_b("Weight('a', 10_000), Weight('b', 0, is_excluded=True)").returncode, 0)
+        for weights in [
+            "Weight('a', 9999), Weight('b', 1, is_excluded=True)",
+            "Weight('a', 9999), Weight('b', 1)",
+            "Weight('a', 10_000), Weight('b', 0)",
+            "Weight('a', 10_000)",
+            "Weight('a', 10_000), Weight('b', 0, is_excluded=True), Weight('c', 0, is_excluded=True)",
+        ]:
+            with self.subTest(weights):
+                self.assert_refused(run_without_b(weights))
 
     def test_an_impossible_count_of_visits_is_refused(self):
         for visits, visits_used in [(1, 7), (1, 2), (1, 0), (0, 0), (1, -1)]:

@@ -27,14 +27,28 @@ class ArchiveError(Exception):
 
 @dataclass
 class Visit:
-    """One day's readings, in hundredths. A reading that's missing or bad is None."""
+    """One day's readings, in hundredths. A reading that's missing, bad or excluded is None."""
 
     course: int | None
     pillows: dict[str, int | None]
 
 
-def read(folder):
-    """Returns the visits in all of the folder's .csv files."""
+def read(folder, excluded=frozenset()):
+    """Returns the visits in all of the folder's .csv files. The excluded pillows have no readings."""
+    if excluded:
+        # This comes first, or a misspelled name would show only as a fault in the column of notes it was meant for.
+        unknown = excluded - named_pillows(read_files(folder, is_excluded=lambda pillow: True))
+        if unknown:
+            names = " or ".join(f'"{name}"' for name in sorted(unknown))
+            raise ArchiveError(f"there's no pillow named {names} to exclude")
+    return read_files(folder, is_excluded=lambda pillow: pillow in excluded)
+
+
+def named_pillows(visits):
+    return {pillow for visit in visits for pillow in visit.pillows}
+
+
+def read_files(folder, is_excluded):
     try:
         names = sorted(os.listdir(folder))
     except OSError as error:
@@ -45,7 +59,7 @@ def read(folder):
         path = os.path.join(folder, name)
         is_subfolder = os.path.isdir(path) and not os.path.islink(path)
         if name.lower().endswith(".csv") and not name.startswith(".") and not is_subfolder:
-            add_file(visits, folder, name)
+            add_file(visits, folder, name, is_excluded)
     return list(visits.values())
 
 
@@ -54,7 +68,7 @@ def choose_pillows(visits):
     measured = [visit for visit in visits if visit.course is not None]
     records = Counter(pillow for visit in measured for pillow, reading in visit.pillows.items() if reading is not None)
     if not records:
-        raise ArchiveError("no .csv file has a visit with good readings of the course and a pillow")
+        return [], []
 
     longest = max(records.values())
     kept, complete = [], measured
@@ -66,7 +80,7 @@ def choose_pillows(visits):
     return sorted(kept), complete
 
 
-def add_file(visits, folder, name):
+def add_file(visits, folder, name, is_excluded):
     shown = os.fsencode(name).decode(errors="replace")
     path = Path(folder, name)
     try:
@@ -76,7 +90,7 @@ def add_file(visits, folder, name):
         if not path.resolve().is_relative_to(Path(folder).resolve()):
             raise OSError(None, "it's a link that leads out of the folder")
         with open(path, encoding="utf-8-sig", newline="") as file:
-            add_rows(visits, csv.reader(file, strict=True))
+            add_rows(visits, csv.reader(file, strict=True), is_excluded)
     except OSError as error:
         raise ArchiveError(f"{shown}: {error.strerror}") from error
     except UnicodeDecodeError as error:
@@ -85,7 +99,7 @@ def add_file(visits, folder, name):
         raise ArchiveError(f"{shown}: {error}") from error
 
 
-def add_rows(visits, reader):
+def add_rows(visits, reader, is_excluded):
     header = None
     line = 1  # Where the row being read begins. The reader only knows where it has stopped.
     try:
@@ -94,8 +108,9 @@ def add_rows(visits, reader):
             if any(row):
                 if header is None:
                     header = parse_header(row)
+                    blanks = {pillow: "" for pillow in set(header) - {"date", "course"} if is_excluded(pillow)}
                 else:
-                    add_visit(visits, header, row)
+                    add_visit(visits, header, row, blanks)
             line = reader.line_num + 1
     except (ArchiveError, csv.Error) as error:
         raise ArchiveError(f"line {line}: {error}") from error
@@ -109,10 +124,13 @@ def parse_header(row):
     return row
 
 
-def add_visit(visits, header, row):
+def add_visit(visits, header, row, blanks):
+    """`blanks` has an empty cell for each excluded column, to take the place of the row's own."""
     if len(row) != len(header):
         raise ArchiveError(f"expected {len(header)} cells, but found {len(row)}")
-    cells = dict(zip(header, row))
+    cells = dict(zip(header, row)) | blanks
+    if not any(cells.values()):
+        return
     date = parse_date(cells.pop("date"))
     if date in visits:
         raise ArchiveError(f"the visit of {date} is in the archive twice")
