@@ -1,6 +1,9 @@
 """The Python side of fitter.stet."""
+import functools
+from decimal import Decimal
+
 from pillow_fit import archive, least_squares
-from stet import BadArchive, Fit, Weight
+from stet import BadArchive, Fit, Visit, Weight, Winter
 
 
 def fit(folder: str, excluded: list[str]) -> Fit:
@@ -12,6 +15,16 @@ def fit(folder: str, excluded: list[str]) -> Fit:
     return found
 
 
+def fit_winters(folder: str, excluded: list[str]) -> list[Winter]:
+    excluded = frozenset(excluded)
+    return [
+        Winter([to_stet(visit) for visit in held_out], fit_visits(others, excluded))
+        for held_out, others in archive.hold_out_winters(read(folder, excluded))
+    ]
+
+
+# A run reads the archive once, so its fits are all of the same visits even if a file is saved meanwhile.
+@functools.cache
 def read(folder, excluded):
     try:
         return archive.read(folder, excluded)
@@ -29,10 +42,19 @@ def fit_visits(visits, excluded):
     columns = [[visit.pillows[pillow] for visit in complete] for pillow in pillows]
     parts = dict(zip(pillows, least_squares.fit(course, columns), strict=True))
 
-    named = archive.named_pillows(visits)
+    named = archive.named_pillows(visits) | excluded  # Only the winter that's held out may have had one.
     set_aside = named - excluded - set(pillows)
     weights = [
         Weight(pillow, parts.get(pillow, 0), is_set_aside=pillow in set_aside, is_excluded=pillow in excluded)
         for pillow in sorted(named)
     ]
     return Fit(weights, len(visits), len(complete))
+
+
+def to_stet(visit):
+    readings = {pillow: to_swe(reading) for pillow, reading in visit.pillows.items() if reading is not None}
+    return Visit(visit.date, None if visit.course is None else to_swe(visit.course), readings)
+
+
+def to_swe(hundredths):
+    return Decimal(hundredths).scaleb(-2)

@@ -1,10 +1,18 @@
 // Gets the weights from the Python module. fitter.py answers the port.
 import grants
 import tasks
+import time
+import ./readings { Swe }
 import ./weights { Weight, are_valid }
 
 // Of the archive's `visits`, the weights were fitted on `visits_used`.
 pub data Fit { weights: List<Weight>, visits: Size, visits_used: Size }
+
+// A visit has only its good readings, and none of a pillow that's excluded.
+pub data Visit { date: time.Date, course: Swe?, readings: Map<Text, Swe> }
+
+// One winter's visits, in order of date, and the fit on all the other winters, if they give one.
+pub data Winter { visits: List<Visit>, fit_of_others: Fit? }
 
 // The archive can't be read, or has too little in it.
 pub data BadArchive { message: Text }
@@ -19,10 +27,22 @@ fn is_acceptable(answer: Fit, excluded: [Text]) -> Bool {
     and excluded.all(pillow => answer.weights.any(weight => weight.pillow == pillow))
 }
 
+fn are_acceptable(winters: [Winter], excluded: [Text]) -> Bool {
+  all_visits = winters.sum(winter => winter.visits.size)
+  winters.all(winter => {
+    answer = winter.fit_of_others else return true
+    is_acceptable(answer, excluded) and answer.visits == all_visits - winter.visits.size
+  })
+}
+
 pub port Fitter {
   fit(archive: grants.Readable, excluded: [Text]) readonly within forever
     -> ok(Fit) | failed(BadArchive)
     guarded claim if result is :ok(answer) { is_acceptable(answer, excluded) }
+
+  fit_winters(archive: grants.Readable, excluded: [Text]) readonly within forever
+    -> ok(List<Winter>) | failed(BadArchive)
+    guarded claim if result is :ok(winters) { are_acceptable(winters, excluded) }
 }
 
 pub fn fit(archive: grants.Readable, excluded: [Text]) -> Fit {
@@ -52,6 +72,33 @@ pub fn fit(archive: grants.Readable, excluded: [Text]) -> Fit {
   reply = tasks.isolated(() => Fitter.fit(archive, excluded)) catch _ { fail NoValidWeights {} }
   match reply {
     :ok(answer) => answer
+    :failed(problem) => fail problem
+    :malformed => fail NoValidWeights {}
+    :timed_out | :canceled => fail NoAnswer {}
+  }
+}
+
+// Returns all of the archive's winters, earliest first.
+pub fn fit_winters(archive: grants.Readable, excluded: [Text]) -> List<Winter> {
+  // Each winter's fit has passed the same test as today's.
+  claim if succeeds {
+    every winter in result {
+      if winter.fit_of_others is some(answer) {
+        is_acceptable(answer, excluded) and are_valid(answer.weights)
+      }
+    }
+  }
+
+  claim if succeeds {
+    any Fitter.fit_winters(_, _) returned :ok(winters) { identical(result, winters) }
+  }
+
+  reply = tasks.isolated(() => Fitter.fit_winters(archive, excluded)) catch _ {
+    fail NoValidWeights {}
+  }
+
+  match reply {
+    :ok(winters) => winters
     :failed(problem) => fail problem
     :malformed => fail NoValidWeights {}
     :timed_out | :canceled => fail NoAnswer {}

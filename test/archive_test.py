@@ -1,5 +1,6 @@
 #!/usr/bin/env python3
 """Tests how the Python module reads an archive."""
+import datetime
 import itertools
 import os
 import sys
@@ -14,6 +15,7 @@ from pillow_fit import archive
 from pillow_fit.archive import ArchiveError, Visit
 
 HEADER = b"date,course,a\n"
+FEBRUARY, MARCH = datetime.date(2025, 2, 1), datetime.date(2025, 3, 1)
 
 
 def read(files, excluded=frozenset()):
@@ -38,14 +40,15 @@ class ArchiveTest(unittest.TestCase):
         self.assertEqual(
             read(files),
             [
-                Visit(1050, {"a": None, "b": 0}),
-                Visit(None, {"a": 115, "b": None}),
-                Visit(1000, {"b": 50, "c, upper": 250}),
+                Visit(FEBRUARY, 1050, {"a": None, "b": 0}),
+                Visit(MARCH, None, {"a": 115, "b": None}),
+                Visit(datetime.date(2026, 2, 1), 1000, {"b": 50, "c, upper": 250}),
             ],
         )
 
     def test_a_no_break_space_beside_a_name_does_not_make_it_another_pillow(self):
-        self.assertEqual(read({"x.csv": "date,course,a\xa0\n2025-02-01,1,2\n".encode()}), [Visit(100, {"a": 200})])
+        files = {"x.csv": "date,course,a\xa0\n2025-02-01,1,2\n".encode()}
+        self.assertEqual(read(files), [Visit(FEBRUARY, 100, {"a": 200})])
 
     def test_quotes_after_a_space_do_not_become_part_of_a_name(self):
         message = "x.csv: line 1: a quoted cell can't have a space before its opening quote"
@@ -110,7 +113,7 @@ class ArchiveTest(unittest.TestCase):
         contents = b'date,notes,course,a\n2025-02-01,"icy, late",1,2\n,new tube,,\n2025-03-01,7,3,4\n'
         self.assertEqual(
             read({"x.csv": contents}, {"notes"}),
-            [Visit(100, {"notes": None, "a": 200}), Visit(300, {"notes": None, "a": 400})],
+            [Visit(FEBRUARY, 100, {"notes": None, "a": 200}), Visit(MARCH, 300, {"notes": None, "a": 400})],
         )
 
     def test_an_excluded_column_still_needs_its_cell(self):

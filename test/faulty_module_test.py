@@ -24,10 +24,12 @@ def setUpModule():
     Path("archive/link.csv").symlink_to("../private.txt")
 
 
-def run_with_module(body, preamble="import os, socket", options=()):
+def run_with_module(body, preamble="import os, socket", options=(), winters_body="os._exit(0)"):
     [glue] = Path("copy.foreign").glob("**/fitter.py")
     shutil.rmtree(glue.parent / "__pycache__", ignore_errors=True)
-    glue.write_text(f"{preamble}\nfrom stet import *\ndef fit(folder, excluded):\n{textwrap.indent(body, '    ')}\n")
+    bodies = {"fit": body, "fit_winters": winters_body}
+    functions = [f"def {name}(folder, excluded):\n{textwrap.indent(code, '    ')}\n" for name, code in bodies.items()]
+    glue.write_text(f"{preamble}\nfrom stet import *\n{''.join(functions)}")
     command = ["./copy", "--archive", "archive", "day.csv", *options]
     return subprocess.run(command, capture_output=True, text=True, timeout=60)
 

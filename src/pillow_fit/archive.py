@@ -8,6 +8,7 @@ from collections import Counter
 from dataclasses import dataclass
 from decimal import Decimal
 from fractions import Fraction
+from itertools import groupby
 from pathlib import Path
 
 # A number has the same form and range here as in a day's readings.
@@ -29,8 +30,14 @@ class ArchiveError(Exception):
 class Visit:
     """One day's readings, in hundredths. A reading that's missing, bad or excluded is None."""
 
+    date: datetime.date
     course: int | None
     pillows: dict[str, int | None]
+
+    @property
+    def winter(self):
+        """The year in which its winter ends. A winter runs from October 1 to September 30."""
+        return self.date.year + (self.date.month >= 10)
 
 
 def read(folder, excluded=frozenset()):
@@ -78,6 +85,12 @@ def choose_pillows(visits):
             kept.append(pillow)
             complete = remaining
     return sorted(kept), complete
+
+
+def hold_out_winters(visits):
+    """Yields each winter's visits, in order of date, with the visits of all the other winters."""
+    for winter, held_out in groupby(sorted(visits, key=lambda visit: visit.date), lambda visit: visit.winter):
+        yield list(held_out), [visit for visit in visits if visit.winter != winter]
 
 
 def add_file(visits, folder, name, is_excluded):
@@ -135,7 +148,7 @@ def add_visit(visits, header, row, blanks):
     if date in visits:
         raise ArchiveError(f"the visit of {date} is in the archive twice")
     readings = {column: parse_reading(column, cell) for column, cell in cells.items()}
-    visits[date] = Visit(course=readings.pop("course"), pillows=readings)
+    visits[date] = Visit(date, course=readings.pop("course"), pillows=readings)
 
 
 def trim(cell):
