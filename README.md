@@ -42,6 +42,40 @@ The fit finds the kept pillows' nonnegative weights, adding up to one, with the 
 
 Other misspellings aren't caught. `Gin Falt`, or a name with another accent or an invisible character, is another pillow. In the day's readings it's listed as `not in the archive`, and the estimate is made without it. In the archive it has a record of its own. So read the list of pillows left out.
 
+## Checking an estimate
+`--check` follows the report with a trial of today's pillows on past visits. If there's no estimate today, it changes nothing.
+
+    $ tmp/main --archive example/archive --check example/2027-01-07.csv
+    ...
+    Fitted on 7 of 8 visits.
+
+    Visit       Course  Estimate   Error
+    2025-01-30  274.00    281.11    7.11
+    2025-02-27  489.00    496.58    7.58
+    2025-03-31  702.00    717.48   15.48
+    2025-04-29  561.00    561.29    0.29
+    2026-01-29  180.00    187.37    7.37
+    2026-03-02  395.00    387.02   -7.98
+    2026-03-30  538.00    554.66   16.66
+    2026-04-30  372.00    350.10  -21.90
+
+    Checked 8 of 8 visits.
+    Mean error: 3.08
+    Mean miss: 10.55 (2.40%)
+    Nine in ten within: 21.90
+    Course above every reading used: 0
+    Course below every reading used: 0
+
+A *winter* runs from October 1 to September 30, whichever files hold its visits. For each visit, the pillows are chosen and fitted as usual, on the archive without that visit's whole winter. The estimate is then made from the visit's own pillow readings, treating as missing any pillow that has no good reading today. The *error* is that estimate minus the course's reading, and the *miss* is the error's size.
+
+| A visit isn't checked if, in this order | Reason given |
+|-|-|
+| The course's reading is blank or bad. | `no course reading` |
+| A pillow that has a share today has no good reading there. | `lacks a pillow used today` |
+| The other winters give no fit, or their weights give no estimate for it. | `no estimate from other winters` |
+
+The percentage is the misses' total over the course readings' total, and is left out if the latter is zero. It and the means are rounded to two decimals, a half away from zero. "Nine in ten within" is the smallest miss that at least nine in ten of the misses don't exceed. The last two lines count the visits at which the course was above, or below, every reading that had a share in that visit's estimate. No weights on those pillows could have matched such a visit.
+
 ## Excluding a pillow
 `--without NAME` excludes one of the archive's pillows, by its exact name, and may be repeated. Every fit is made as if that column weren't in the archive. Its cells aren't read as numbers, so a column of notes can be excluded too. The pillow is left out as `excluded`, whatever its reading, but its row in the day's readings still has to be valid, and alike names are still refused.
 
@@ -53,7 +87,7 @@ Other misspellings aren't caught. `Gin Falt`, or a name with another accent or a
 | 0 | The estimate was printed. |
 | 1 | No pillow that has weight has a good reading. Only the pillows left out are printed. |
 | 2 | The command line, the readings or the archive can't be used, two names are alike, `--without` names no pillow of the archive, or the Python module can't be loaded. |
-| 3 | The Python module crashed while fitting, or its answer was refused. |
+| 3 | The Python module crashed while fitting, or its answer was refused, for today or for any winter of a check. |
 | 4 | The report couldn't be written. |
 
 ## How sure it is

@@ -1,12 +1,13 @@
-// snow-course --archive FOLDER [--without NAME]... [READINGS]
+// snow-course --archive FOLDER [--check] [--without NAME]... [READINGS]
 //
 // Estimates a snow course's water equivalent from one day's readings of the pillows near it.
 import cli
 import grants
 import io
 import system
+import ./check
 import ./estimate { estimate }
-import ./fitter { Fit }
+import ./fitter { Fit, Winter }
 import ./left_out
 import ./names
 import ./readings { Day }
@@ -15,6 +16,7 @@ import ./report
 // Estimates a snow course's water equivalent from nearby pillows.
 data Options {
   archive: cli.File,           // the course's past paired readings, as CSV files
+  check: Bool,                 // also try today's pillows on past visits
   without: List<cli.AnyText>,  // exclude this pillow of the archive
   day: cli.File?,              // one day's CSV of pillow, swe and flag (default: standard input)
 }
@@ -60,17 +62,31 @@ fn read_day(file: cli.File?) -> Day {
   readings.parse(text) catch e { fail Failure { cause: :bad_input, message: "{name}: {e}" } }
 }
 
+fn bad_archive(options: Options, problem: fitter.BadArchive) -> Failure {
+  Failure { cause: :bad_input, message: "{options.archive.text()}: {problem.message}" }
+}
+
+fn no_valid_fit() -> Failure {
+  Failure {
+    cause: :no_weights,
+    message: "the Python module didn't give a valid fit, with one weight for each pillow, none negative, a total of 10,000 and a possible count of visits",
+  }
+}
+
 fn fit_weights(options: Options) -> Fit {
   fitter.fit(grants.readable(options.archive.path()), options.excluded()) catch e {
     fail match e {
-      fitter.BadArchive(problem) => Failure {
-        cause: :bad_input,
-        message: "{options.archive.text()}: {problem.message}",
-      }
-      fitter.NoValidWeights(_) | NoAnswer(_) => Failure {
-        cause: :no_weights,
-        message: "the Python module didn't give a valid fit, with one weight for each pillow, none negative, a total of 10,000 and a possible count of visits",
-      }
+      fitter.BadArchive(problem) => bad_archive(options, problem)
+      fitter.NoValidWeights(_) | NoAnswer(_) => no_valid_fit()
+    }
+  }
+}
+
+fn fit_winters(options: Options) -> List<Winter> {
+  fitter.fit_winters(grants.readable(options.archive.path()), options.excluded()) catch e {
+    fail match e {
+      fitter.BadArchive(problem) => bad_archive(options, problem)
+      fitter.NoValidWeights(_) | NoAnswer(_) => no_valid_fit()
     }
   }
 }
@@ -96,11 +112,27 @@ fn run(options: Options) {
   // The day is read from where the user said.
   claim before read_day(file) { identical(file, options.day) }
 
-  // Input is blamed only if the day was refused, there was no fit or two names are alike.
-  claim if fails Failure { cause: :bad_input | :no_weights, .. } {
-    read_day failed _ or fitter.fit failed _ or any readings.parse(_) returned day {
-      any fitter.fit(_, _) returned fit { not names.none_are_alike(fit.weights, day) }
+  // Every fit is asked to exclude the pillows that the user named.
+  claim before fitter.fit(_, excluded) { excluded == options.excluded() }
+  claim before fitter.fit_winters(_, excluded) { excluded == options.excluded() }
+
+  // The winters are fitted only for a check of an estimate, and nothing is printed if that fails.
+  claim before fitter.fit_winters(_, _) {
+    options.check and any readings.parse(_) returned day {
+      any fitter.fit(_, _) returned fit { estimate(fit.weights, day) is not none }
     }
+  }
+
+  claim if fitter.fit_winters failed _ { fails and io.write_stdout never called }
+
+  // Input is blamed only if the day was refused, a fit failed or two names are alike.
+  claim if fails Failure { cause: :bad_input | :no_weights, .. } {
+    read_day failed _
+      or fitter.fit failed _
+      or fitter.fit_winters failed _
+      or any readings.parse(_) returned day {
+        any fitter.fit(_, _) returned fit { not names.none_are_alike(fit.weights, day) }
+      }
   }
 
   // Output is blamed only if it couldn't be written.
@@ -110,6 +142,7 @@ fn run(options: Options) {
   claim if fails and not (fails Failure { cause: :no_usable_pillow, .. }) {
     read_day failed _
       or fitter.fit failed _
+      or fitter.fit_winters failed _
       or io.write_stdout failed _
       or any readings.parse(_) returned day {
         any fitter.fit(_, _) returned fit { not names.none_are_alike(fit.weights, day) }
@@ -117,11 +150,28 @@ fn run(options: Options) {
   }
 
   // The report is made from that day and that fit.
-  claim if succeeds {
+  claim if succeeds and not options.check {
     any readings.parse(_) returned day {
       any fitter.fit(_, _) returned fit {
         estimate(fit.weights, day) is some(found)
           and io.printed() == report.text(found, left_out.list(fit.weights, day), fit)
+      }
+    }
+  }
+
+  // So is a check, along with the winters' fits.
+  claim if succeeds and options.check {
+    any readings.parse(_) returned day {
+      any fitter.fit(_, _) returned fit {
+        any fitter.fit_winters(_, _) returned winters {
+          estimate(fit.weights, day) is some(found)
+            and io.printed() == report.text_with_check(
+              found,
+              left_out.list(fit.weights, day),
+              fit,
+              check.try_visits(winters, day, found),
+            )
+        }
       }
     }
   }
@@ -151,7 +201,12 @@ fn run(options: Options) {
     }
   }
 
-  print(report.text(found, unused, fit))
+  if options.check {
+    outcomes = check.try_visits(fit_winters(options), day, found)
+    print(report.text_with_check(found, unused, fit, outcomes))
+  } else {
+    print(report.text(found, unused, fit))
+  }
 }
 
 fn main() -> u8 {
