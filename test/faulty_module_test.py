@@ -39,6 +39,17 @@ def run_with_weights(parts, names="abc", visits=1, visits_used=1):
     return run_with_module(f"return Fit([Weight(*weight) for weight in {weights}], {visits}, {visits_used})")
 
 
+def run_with_winters(last_fit, options=("--check",)):
+    """Today's fit is valid, and so is the first winter's. The last has no visit that could be checked."""
+    winters_body = f"""
+        from datetime import date
+        return [
+            Winter([Visit(date(2025, 2, 1), 5, {{'a': 7}})], Fit([Weight('a', 10_000)], 1, 1)),
+            Winter([Visit(date(2026, 2, 1), None, {{}})], {last_fit}),
+        ]"""
+    return run_with_module("return Fit([Weight('a', 10_000)], 2, 1)", options=options, winters_body=winters_body)
+
+
 class FaultyModuleTest(unittest.TestCase):
     def assert_refused(self, result):
         # Before the command's message, the runtime prints a trace for whoever has to mend the module.
@@ -82,6 +93,27 @@ class FaultyModuleTest(unittest.TestCase):
         for visits, visits_used in [(1, 7), (1, 2), (1, 0), (0, 0), (1, -1)]:
             with self.subTest(visits=visits, visits_used=visits_used):
                 self.assert_refused(run_with_weights([10_000], visits=visits, visits_used=visits_used))
+
+    def test_each_winters_fit_has_to_pass_the_same_test_as_todays(self):
+        self.assertIn("Mean error: 2.00", run_with_winters("Fit([Weight('a', 10_000)], 1, 1)").stdout)
+        for fit in [
+            "Fit([], 1, 1)",
+            "Fit([Weight('a', 9999)], 1, 1)",
+            "Fit([Weight('a', 10_001), Weight('b', -1)], 1, 1)",
+            "Fit([Weight('a', 5000), Weight('a', 5000)], 1, 1)",
+            "Fit([Weight('', 10_000)], 1, 1)",
+            "Fit([Weight('a', 10_000, is_set_aside=True)], 1, 1)",
+            "Fit([Weight('a', 10_000), Weight('b', 0, is_excluded=True)], 1, 1)",
+            "Fit([Weight('a', 10_000)], 1, 0)",
+            "Fit([Weight('a', 10_000)], 1, 2)",
+            "1 / 0",
+        ]:
+            with self.subTest(fit):
+                self.assert_refused(run_with_winters(fit))
+                self.assertEqual(run_with_winters(fit, options=()).returncode, 0)
+
+    def test_a_fit_that_counts_its_own_winters_visits_is_refused(self):
+        self.assert_refused(run_with_winters("Fit([Weight('a', 10_000)], 2, 1)"))
 
     def test_it_can_only_read_the_archive(self):
         for action, outcome in [

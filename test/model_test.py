@@ -117,11 +117,11 @@ def random_day(rng, pillows):
     return {pillow: row for pillow, row in day.items() if row[0] != "absent"}
 
 
-def run(folder, day):
+def run(folder, day, *options):
     """Returns the exit code, the cells of each line that was printed, and standard error."""
     cells = {"good": "{},", "bad": "{},bad", "blank": ","}
     rows = [f'"{pillow}",{cells[state].format(written(reading))}\n' for pillow, (state, reading) in day.items()]
-    command = [os.environ["PROGRAM"], "--archive", folder]
+    command = [os.environ["PROGRAM"], "--archive", folder, *options]
     result = subprocess.run(command, input="pillow,swe,flag\n" + "".join(rows), capture_output=True, encoding="utf-8")
     return result.returncode, [re.split(" {2,}", line) for line in result.stdout.splitlines() if line], result.stderr
 

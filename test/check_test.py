@@ -1,0 +1,198 @@
+#!/usr/bin/env python3
+"""Runs the built program with --check and --without, and compares it with a model and with its own ordinary runs."""
+import csv
+import datetime
+import random
+import sys
+import tempfile
+import unittest
+from collections import Counter
+from fractions import Fraction
+from pathlib import Path
+
+sys.dont_write_bytecode = True
+
+import fit_model
+from model_test import NAMES, expected_run, noisy_winters, random_day, run, written
+
+
+def random_archive(rng):
+    """Returns each visit's cells by date. The visits crowd around the turns of the winter and of the year."""
+    depth, gaps = rng.choice([1, 4, 40, 100_000, 100_000]), rng.choice([0, 0.03, 0.1, 0.2])
+    winters = noisy_winters(rng, rng.sample(NAMES, rng.randint(1, 4)), rng.randint(1, 6), (1, 4), depth, gaps)
+    days = [(1, 1), (4, 1), (9, 30), (10, 1), (12, 31)]
+    return {
+        datetime.date(2020 + at, *day): row
+        for at, (_, rows) in enumerate(winters)
+        for day, row in zip(rng.sample(days, len(rows)), rows)
+    }
+
+
+def run_archive(archive, day, *options):
+    """Puts each calendar year in a file, and names the files so that the latest is read first."""
+    with tempfile.TemporaryDirectory() as folder:
+        for date, row in archive.items():
+            with open(Path(folder, f"{9999 - date.year}.csv"), "a", encoding="utf-8") as file:
+                if file.tell() == 0:
+                    csv.writer(file).writerow(["date", *row])
+                csv.writer(file).writerow([date, *(written(c) if isinstance(c, int) else c for c in row.values())])
+        return run(folder, day, *options)[:2]
+
+
+def pillows_of(archive):
+    return sorted(set().union(*archive.values()) - {"course"})
+
+
+def good(row):
+    return {column: cell for column, cell in row.items() if isinstance(cell, int)}
+
+
+def other_winters(archive, date):
+    year = date.year if (date.month, date.day) > (9, 30) else date.year - 1
+    start, end = (year, 10, 1), (year + 1, 9, 30)
+    return {other: row for other, row in archive.items() if not start <= other.timetuple()[:3] <= end}
+
+
+def fitted(archive):
+    """Returns the kept pillows' weights, and how many visits they were fitted on."""
+    pillows, complete = fit_model.usable_visits([good(row) for row in archive.values()])
+    best = fit_model.whole_parts(fit_model.best_weights(pillows, complete)) if pillows else {}
+    return dict.fromkeys(pillows, 0) | best, len(complete)
+
+
+def rounded(hundredths):
+    size = int(abs(hundredths) + Fraction(1, 2))
+    return "-" * (hundredths < 0 and size > 0) + written(size)
+
+
+def expected_check(archive, good_today, used_today):
+    checked, skipped, errors, courses, above, below = [], [], [], [], 0, 0
+    for date in sorted(archive):
+        visit = good(archive[date])
+        weights, _ = fitted(other_winters(archive, date))
+        used = {pillow: weights[pillow] for pillow in good_today & set(visit) if weights.get(pillow)}
+        if "course" not in visit:
+            skipped.append([str(date), "no course reading"])
+        elif not used_today <= set(visit):
+            skipped.append([str(date), "lacks a pillow used today"])
+        elif not used:
+            skipped.append([str(date), "no estimate from other winters"])
+        else:
+            estimate = (sum(parts * visit[p] for p, parts in fit_model.whole_parts(used).items()) + 5000) // 10_000
+            courses.append(visit["course"])
+            errors.append(estimate - visit["course"])
+            above += visit["course"] > max(map(visit.get, used))
+            below += visit["course"] < min(map(visit.get, used))
+            checked.append([str(date), written(visit["course"]), written(estimate), rounded(errors[-1])])
+
+    lines = [["Visit", "Course", "Estimate", "Error"], *checked] if checked else []
+    lines += [["Not checked", "Reason"], *skipped] if skipped else []
+    lines.append([f"Checked {len(checked):,} of {len(archive):,} visit{'s' * (len(archive) != 1)}."])
+    if checked:
+        misses = [abs(error) for error in errors]
+        percent = f" ({rounded(Fraction(10_000 * sum(misses), sum(courses)))}%)" if sum(courses) else ""
+        bound = min(miss for miss in misses if 10 * sum(other <= miss for other in misses) >= 9 * len(misses))
+        lines += [
+            [f"Mean error: {rounded(Fraction(sum(errors), len(errors)))}"],
+            [f"Mean miss: {rounded(Fraction(sum(misses), len(misses)))}{percent}"],
+            [f"Nine in ten within: {written(bound)}"],
+            [f"Course above every reading used: {above:,}"],
+            [f"Course below every reading used: {below:,}"],
+        ]
+    return lines
+
+
+def expected_checked_run(archive, day):
+    kept, visits_used = fitted(archive)
+    if not kept:
+        return 2, []
+    weights = dict.fromkeys(pillows_of(archive), 0) | kept
+    code, lines, _ = expected_run(weights, day, visits_used, len(archive), set(weights) - set(kept))
+    if code == 0:
+        good_today = {pillow for pillow, (state, _) in day.items() if state == "good"}
+        lines += expected_check(archive, good_today, {pillow for pillow in good_today if weights.get(pillow)})
+    return code, lines
+
+
+class CheckTest(unittest.TestCase):
+    def test_small_courses(self):
+        kinds = ["no course reading", "lacks a pillow", "no estimate from", "Checked 0", "Mean error: -", "used: 2"]
+        reached = Counter()
+        for seed in range(100):
+            with self.subTest(seed=seed):
+                rng = random.Random(seed)
+                archive, day = random_archive(rng), random_day(rng, NAMES)
+                expected = expected_checked_run(archive, day)
+                self.assertEqual(run_archive(archive, day, "--check"), expected)
+                reached.update(kind for kind in kinds if kind in str(expected))
+
+        self.assertTrue(all(reached[kind] > 1 for kind in kinds), reached)
+
+    def test_the_extremes_of_dates_and_readings(self):
+        most = 2**63 - 1
+        dates = [datetime.date.min, datetime.date(999, 2, 1), datetime.date.max]
+        for course, reading in [(0, most), (1, most), (most, 0)]:
+            with self.subTest(course):
+                archive, day = {date: {"course": course, "a": reading} for date in dates}, {"a": ("good", 1)}
+                self.assertEqual(run_archive(archive, day, "--check"), expected_checked_run(archive, day))
+
+    def test_large_counts_have_commas(self):
+        dates = [datetime.date(2000, 1, 1) + datetime.timedelta(days=at) for at in range(2400)]
+        archive = {date: {"course": 2 * (at % 2), "a": 1} for at, date in enumerate(dates)}
+        self.assertEqual(
+            [line[0] for line in run_archive(archive, {"a": ("good", 1)}, "--check")[1][-6:]],
+            [
+                "Checked 2,400 of 2,400 visits.",
+                "Mean error: 0.00",
+                "Mean miss: 0.01 (100.00%)",
+                "Nine in ten within: 0.01",
+                "Course above every reading used: 1,200",
+                "Course below every reading used: 1,200",
+            ],
+        )
+
+    def test_a_checked_estimate_is_an_ordinary_one_made_without_its_winter(self):
+        tried = 0
+        for seed in range(100, 130):
+            rng = random.Random(seed)
+            archive, day = random_archive(rng), random_day(rng, NAMES)
+            rows = [line for line in run_archive(archive, day, "--check")[1] if line[0][0] == "2" and len(line) == 4]
+            for shown, _, estimate, _ in rng.sample(rows, min(3, len(rows))):
+                tried += 1
+                date = datetime.date.fromisoformat(shown)
+                visit = good(archive[date])
+                then = {p: ("good", visit[p]) for p, (state, _) in day.items() if state == "good" and p in visit}
+                with self.subTest(seed=seed, date=shown):
+                    code, lines = run_archive(other_winters(archive, date), then)
+                    self.assertEqual((code, lines[0]), (0, [f"Estimate: {estimate}"]))
+
+        self.assertGreater(tried, 30)
+
+
+class WithoutTest(unittest.TestCase):
+    def test_an_excluded_pillow_has_no_say(self):
+        def apart_from(pillow, lines):
+            return [line for line in lines if line[0] not in (pillow, "Left out", "No pillow was left out.")]
+
+        checked = 0
+        for seed in range(130, 180):
+            rng = random.Random(seed)
+            archive, day = random_archive(rng), random_day(rng, NAMES)
+            for pillow in rng.sample(pillows_of(archive), min(1, len(pillows_of(archive)))):
+                dropped = {date: {c: row[c] for c in row if c != pillow} for date, row in archive.items()}
+                for row in archive.values():
+                    if pillow in row and rng.random() < 0.2:
+                        row[pillow] = rng.choice(["icy, late", "-99.9", 'a "new"\ntube'])
+                with self.subTest(seed=seed, pillow=pillow):
+                    code, lines = run_archive(archive, day, "--without", pillow, "--check")
+                    plain_code, plain_lines = run_archive(dropped, day, "--check")
+                    self.assertEqual((code, apart_from(pillow, lines)), (plain_code, apart_from(pillow, plain_lines)))
+                    if code != 2:
+                        self.assertEqual([line for line in lines if line[0] == pillow], [[pillow, "excluded"]])
+                    checked += "Mean miss" in str(lines)
+
+        self.assertGreater(checked, 10)
+
+
+if __name__ == "__main__":
+    unittest.main()
