@@ -27,13 +27,24 @@ fn divide(total: i128, divisor: i128) -> i128 {
   total.div_round(divisor, :half_up) else panic("the divisor is positive")
 }
 
-fn nine_in_ten_within(misses: [Int]) -> Int {
-  require not misses.is_empty()
-  claim misses.has(result)
-  claim 10 * misses.count(miss => miss <= result) >= 9 * misses.size
-  claim 10 * misses.count(miss => miss < result) < 9 * misses.size
+// True if this is one of the misses, nine in ten of them don't exceed it, and no smaller one will
+// do.
+spec fn is_nine_in_ten_bound(bound: Int, visits: [Checked]) -> Bool {
+  visits.any(visit => miss_of(visit) == bound)
+    and 10 * visits.count(visit => miss_of(visit) <= bound) >= 9 * visits.size
+    and 10 * visits.count(visit => miss_of(visit) < bound) < 9 * visits.size
+}
 
-  misses.sorted()[(9 * misses.size).ceil_div(10) - 1]
+fn nine_in_ten_within(visits: [Checked]) -> Int {
+  require not visits.is_empty()
+  claim is_nine_in_ten_bound(result, visits)
+
+  misses = visits.map(visit => visit.error().abs())
+  bound = misses.sorted()[(9 * misses.size).ceil_div(10) - 1]
+  prove 10 * misses.count(miss => miss <= bound) >= 9 * misses.size
+  prove 10 * misses.count(miss => miss < bound) < 9 * misses.size
+  prove misses.count(miss => miss < bound) == visits.count(visit => miss_of(visit) < bound)
+  bound
 }
 
 pub fn summarize(visits: [Checked]) -> Accuracy? {
@@ -53,14 +64,7 @@ pub fn summarize(visits: [Checked]) -> Accuracy? {
     }
   }
 
-  // Nine in ten of the misses don't exceed this one, and that isn't true of any that's smaller.
-  claim if result is some(accuracy) {
-    visits.any(visit => miss_of(visit) == accuracy.nine_in_ten_within)
-      and 10 * visits.count(visit => miss_of(visit) <= accuracy.nine_in_ten_within)
-        >= 9 * visits.size
-      and 10 * visits.count(visit => miss_of(visit) < accuracy.nine_in_ten_within) < 9 * visits.size
-  }
-
+  claim if result is some(accuracy) { is_nine_in_ten_bound(accuracy.nine_in_ten_within, visits) }
   claim if result is some(accuracy) {
     accuracy.above_every_reading
         == visits.count(visit => not visit.found.shares.any(share => share.reading >= visit.course))
@@ -69,14 +73,14 @@ pub fn summarize(visits: [Checked]) -> Accuracy? {
   }
 
   if visits.is_empty() { return none }
-  misses = visits.map(visit => visit.error().abs())
-  total_miss = total(misses)
+  total_miss = total(visits.map(visit => visit.error().abs()))
   total_course = total(visits.map(visit => visit.course.units))
+  prove total_miss == visits.sum(visit => miss_of(visit)) and total_course == course_total
   Accuracy {
     mean_error: divide(total(visits.map(visit => visit.error())), visits.size),
     mean_miss: divide(total_miss, visits.size),
     miss_percent: if total_course == 0 { none } else { divide(10_000 * total_miss, total_course) },
-    nine_in_ten_within: nine_in_ten_within(misses),
+    nine_in_ten_within: nine_in_ten_within(visits),
     above_every_reading: visits.count(
       visit => visit.found.shares.all(share => visit.course > share.reading)
     ),

@@ -18,10 +18,10 @@ pub type Outcome = checked(Checked) | not_checked(NotChecked)
 // The estimate less the course's reading, in hundredths.
 pub fn Checked.error(self) -> Int { @found.swe.units - @course.units }
 
-// The visit's readings, as a day on which only the pillows that are good today reported.
-fn replayed(visit: Visit, today: Day) -> Day {
+// A visit's readings, as a day on which only the pillows that are good today reported.
+fn replayed(then: Map<Text, Swe>, today: Day) -> Day {
   claim every pillow: Text {
-    if today.get(pillow) is some(:good(_)) and visit.readings.get(pillow) is some(swe) {
+    if today.get(pillow) is some(:good(_)) and then.get(pillow) is some(swe) {
       result.get(pillow) is some(:good(reading)) and reading == swe
     } else {
       not result.has(pillow)
@@ -29,7 +29,7 @@ fn replayed(visit: Visit, today: Day) -> Day {
   }
 
   var day: Day = Map()
-  for pillow, swe in visit.readings {
+  for pillow, swe in then {
     if today.get(pillow) is some(:good(_)) { day[pillow] = :good(swe) }
   }
 
@@ -39,13 +39,49 @@ fn replayed(visit: Visit, today: Day) -> Day {
 fn outcome_of(visit: Visit, fit_of_others: Fit?, today: Day, found_today: Estimate) -> Outcome {
   proved require if fit_of_others is some(fit) { are_valid(fit.weights) }
 
+  spec has_todays_pillows = found_today.shares.all(share => visit.readings.has(share.pillow))
+  spec can_estimate = fit_of_others is some(fit)
+    and fit.weights.any(
+      weight => weight.parts > 0
+        and visit.readings.has(weight.pillow)
+        and today.get(weight.pillow) is some(:good(_))
+    )
+
+  // A visit is checked unless a reason applies, and then the first is given.
+  claim (result is :checked(_))
+    == (visit.course is not none and has_todays_pillows and can_estimate)
+  claim if result is :not_checked(skipped) {
+    skipped.date == visit.date and match skipped.reason {
+      :no_course => visit.course is none
+      :lacks_pillow => visit.course is not none and not has_todays_pillows
+      :no_estimate => visit.course is not none and has_todays_pillows
+    }
+  }
+
+  // Its estimate is the usual one, from the other winters' weights and its own pillow readings.
+  claim if result is :checked(checked) {
+    checked.date == visit.date
+      and visit.course == checked.course
+      and fit_of_others is some(fit)
+      and estimate(fit.weights, replayed(visit.readings, today)) == checked.found
+  }
+
+  // A check never gains from a pillow that today's estimate couldn't have used.
+  claim if result is :checked(checked) {
+    every share in checked.found.shares {
+      today.get(share.pillow) is some(:good(_))
+        and visit.readings.get(share.pillow) == share.reading
+    }
+  }
+
   date = visit.date
   course = visit.course else return :not_checked(NotChecked { date, reason: :no_course })
   if found_today.shares.any(share => not visit.readings.has(share.pillow)) {
     return :not_checked(NotChecked { date, reason: :lacks_pillow })
   }
 
-  if fit_of_others is some(fit) and estimate(fit.weights, replayed(visit, today)) is some(found) {
+  if fit_of_others is some(fit)
+      and estimate(fit.weights, replayed(visit.readings, today)) is some(found) {
     return :checked(Checked { date, course, found })
   }
 
@@ -54,8 +90,16 @@ fn outcome_of(visit: Visit, fit_of_others: Fit?, today: Day, found_today: Estima
 
 // Returns an outcome for each visit, in the same order.
 pub fn try_visits(winters: [Winter], today: Day, found_today: Estimate) -> List<Outcome> {
-  proved require every winter in winters {
-    if winter.fit_of_others is some(fit) { are_valid(fit.weights) }
+  proved require fitter.have_valid_weights(winters)
+
+  // Each visit is tried, with the fit that came with its own winter.
+  claim result.size == winters.sum(winter => winter.visits.size)
+  claim every winter in winters {
+    every visit in winter.visits {
+      result.any(
+        outcome => identical(outcome, outcome_of(visit, winter.fit_of_others, today, found_today))
+      )
+    }
   }
 
   winters.flat_map(

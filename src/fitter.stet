@@ -35,6 +35,13 @@ fn are_acceptable(winters: [Winter], excluded: [Text]) -> Bool {
   })
 }
 
+pub spec fn have_valid_weights(winters: [Winter]) -> Bool {
+  opaque
+  every winter in winters {
+    if winter.fit_of_others is some(answer) { are_valid(answer.weights) }
+  }
+}
+
 pub port Fitter {
   fit(archive: grants.Readable, excluded: [Text]) readonly within forever
     -> ok(Fit) | failed(BadArchive)
@@ -83,11 +90,11 @@ pub fn fit_winters(archive: grants.Readable, excluded: [Text]) -> List<Winter> {
   // Each winter's fit has passed the same test as today's.
   claim if succeeds {
     every winter in result {
-      if winter.fit_of_others is some(answer) {
-        is_acceptable(answer, excluded) and are_valid(answer.weights)
-      }
+      if winter.fit_of_others is some(answer) { is_acceptable(answer, excluded) }
     }
   }
+
+  claim if succeeds { have_valid_weights(result) }
 
   claim if succeeds {
     any Fitter.fit_winters(_, _) returned :ok(winters) { identical(result, winters) }

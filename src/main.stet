@@ -163,15 +163,14 @@ fn run(options: Options) {
   claim if succeeds and options.check {
     any readings.parse(_) returned day {
       any fitter.fit(_, _) returned fit {
-        any fitter.fit_winters(_, _) returned winters {
-          estimate(fit.weights, day) is some(found)
-            and io.printed() == report.text_with_check(
-              found,
-              left_out.list(fit.weights, day),
-              fit,
-              check.try_visits(winters, day, found),
-            )
-        }
+        estimate(fit.weights, day) is some(found)
+          and last fitter.fit_winters returned winters
+          and io.printed() == report.text_with_check(
+            found,
+            left_out.list(fit.weights, day),
+            fit,
+            check.try_visits(winters, day, found),
+          )
       }
     }
   }
@@ -201,12 +200,13 @@ fn run(options: Options) {
     }
   }
 
-  if options.check {
-    outcomes = check.try_visits(fit_winters(options), day, found)
-    print(report.text_with_check(found, unused, fit, outcomes))
-  } else {
+  if not options.check {
     print(report.text(found, unused, fit))
+    return
   }
+
+  winters = fit_winters(options)
+  print(report.text_with_check(found, unused, fit, check.try_visits(winters, day, found)))
 }
 
 fn main() -> u8 {
