@@ -76,6 +76,8 @@ A *winter* runs from October 1 to September 30, whichever files hold its visits.
 
 The percentage is the misses' total over the course readings' total, and is left out if the latter is zero. It and the means are rounded to two decimals, a half away from zero. "Nine in ten within" is the smallest miss that at least nine in ten of the misses don't exceed. The last two lines count the visits at which the course was above, or below, every reading that had a share in that visit's estimate. No weights on those pillows could have matched such a visit.
 
+A check makes one more fit for each winter. With 8 pillows and 60 winters of 5 visits, that takes under a second. With 100 winters of monthly visits, it takes about 10 seconds for 25 pillows, and 3 minutes for 50.
+
 ## Excluding a pillow
 `--without NAME` excludes one of the archive's pillows, by its exact name, and may be repeated. Every fit is made as if that column weren't in the archive. Its cells aren't read as numbers, so a column of notes can be excluded too. The pillow is left out as `excluded`, whatever its reading, but its row in the day's readings still has to be valid, and alike names are still refused.
 
@@ -91,7 +93,7 @@ The percentage is the misses' total over the course readings' total, and is left
 | 4 | The report couldn't be written. |
 
 ## How sure it is
-**Checked on every run:** the module's weights are nonnegative and add up to exactly 10,000, each names a different pillow, a pillow that's set aside has none, and the visits used are at least one and no more than the visits counted. It's proved that no other weights reach the estimate. The names and counts aren't compared with the archive, which only the module reads.
+**Checked on every run:** the module's weights are nonnegative and add up to exactly 10,000, each names a different pillow, a pillow that's set aside or excluded has none, the pillows excluded are just those that were named, and the visits used are at least one and no more than the visits counted. In a check, each winter's fit has to pass the same test, and to count as many visits as the other winters have. It's proved that no other weights reach an estimate, today's or a past visit's. The names and counts aren't compared with the archive, which only the module reads.
 
 The operating system's sandbox lets the module read only the archive folder, Python itself and the system's programs and libraries, and write no file. It can still learn that another file exists, and its size.
 
@@ -104,14 +106,22 @@ The operating system's sandbox lets the module read only the archive folder, Pyt
 - The shares add up to exactly 10,000. Each is less than one part from its exact proportion, and never below the pillow's own weight.
 - The estimate is the mean of those pillows' readings, weighted by their shares, to the nearest hundredth. Working it out can't overflow.
 - It lies between the lowest and the highest reading that was used.
-- A pillow that's missing or bad is listed as left out, and every reason that's given is true, taking the module's word for which pillows the archive has and which were set aside.
+- A pillow that's missing or bad is listed as left out, one that's excluded is listed as that whatever its reading, and every reason that's given is true, taking the module's word for which pillows the archive has and which were set aside.
 - Each pillow that the weights or the day name has one share or one entry among those left out, and never both. No other name has either.
 
-**Proved of a run:** nothing of the report is printed until the day has been read and the fit accepted. It's then made from that day and that fit. Nothing of it is printed if a name in the day or the fit is alike to one in the fit. The day is read from where the command line says. Short of a crash, a run fails only if the day can't be read or isn't accepted, there's no fit or no estimate, there's such a pair of names, or a write fails. The proof stops where the estimate and the two lists are laid out as text.
+**Proved of a check,** taking the module's word for each winter's visits and for the fit made without them:
+- Each visit is checked just when none of the three reasons applies. Otherwise it gets the first that does.
+- A checked visit's estimate is the usual one, from that fit and those of the visit's own pillow readings whose pillows are good today. The course's reading isn't used in it.
+- For any list of checked visits, the means, the percentage, the bound on nine in ten and the counts above and below are as described above, with their rounding.
+
+**Proved of a run:** nothing of the report is printed until the day has been read and the fit accepted. It's then made from that day and that fit, and a check from the winters' fits too. Those are asked for only with `--check` and an estimate, and if they fail, nothing of the report is printed. Nothing of it is printed if a name in the day or the fit is alike to one in the fit. The day is read from where the command line says. Short of a crash, a run fails only if the day can't be read or isn't accepted, there's no fit or no estimate, the winters' fits fail, there's such a pair of names, or a write fails. The proof stops where the estimate, the two lists and the visits' outcomes are laid out as text.
 
 **Only tested:**
 - All of the Python, including which pillows are set aside and that its weights fit best. The built program is compared with a separate model, on exact blends and on noisy archives with blank cells, bad cells and different columns each winter, and with pillows that come and go. The fit is also compared on pillows whose readings are nearly the same.
 - That gaps never prevent a fit or leave it too few visits, and that taking out the column of a pillow that's set aside changes no other weight.
+- Which winter a visit is in, that a winter's fit is made without it, and that the visits come in order of date with their own readings. Whole checks are compared with the model, and checked estimates with ordinary runs on the archive without that winter.
+- That an excluded pillow has no say in the other weights or in a check, by comparing with runs on the archive without its column, and that an unknown name is refused with exit code 2.
+- That the summary is made from the visits that are listed as checked, and how many those are.
 - That the fit names every pillow of the archive, and that a name is read the same way there as in the day's readings. Catching alike names relies on both.
 - That the module is given the folder that was named, that a valid fit is accepted, and that the sandbox refuses reads and changes.
 - Which share is rounded up.
