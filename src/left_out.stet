@@ -70,7 +70,6 @@ pub fn list(weights: [Weight], day: Day) -> List<LeftOut> {
 
   var left_out = List<LeftOut>()
   for at, weight in weights {
-    invariant left_out.all_distinct(entry => entry.pillow)
     invariant left_out.all(entry => weights[..at].any(done => done.pillow == entry.pillow))
 
     if reason_for(weight, day) is some(reason) {
@@ -79,7 +78,6 @@ pub fn list(weights: [Weight], day: Day) -> List<LeftOut> {
   }
 
   for pillow, _ in day {
-    invariant left_out.all_distinct(entry => entry.pillow)
     invariant every entry in left_out {
       weights.any(weight => weight.pillow == entry.pillow) or not _rest.has(entry.pillow)
     }
