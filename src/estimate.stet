@@ -95,6 +95,9 @@ pub fn estimate(weights: [Weight], day: Day) -> Estimate? {
       and found.shares.any(share => share.reading >= found.swe)
   }
 
+  // The weights that count are part of the whole, so passing on the rest can only add to each.
+  prove counted.sum(weight => weight.parts) <= 10_000
+
   shares = try shares_of(weights, day)
   swe = weighted_mean(shares)
   proof one_sided_total(shares, swe.units)
