@@ -1,26 +1,29 @@
 # Notes
 
 ## Open questions about the spec
-None.
+**May `--round` take an estimate outside the readings that were used?** The ticket asks for the nearest multiple of the step, and SPEC.md says that the estimate always lies between the lowest and highest of those readings (rule 4). They clash when that multiple is outside them: readings of 11.20 and 11.40 with `--round 1` would give 11.00. The ticket doesn't name rule 4, so it's kept, and rounding stops at the reading that it would pass, here 11.20. That figure isn't a multiple of the step, and an estimate from one pillow is always just its reading. If a bulletin's figure may lie outside the readings, rule 4 has to be about the estimate before rounding.
 
 ## Rules that must always hold
 1. Fitted weights are accepted only if none is negative and they add up to exactly 10,000. Each has to name a pillow, and no pillow may have two. The visits used have to be at least one, and no more than the archive is said to have.
 2. A pillow that's missing or flagged bad has no say in the estimate, and is listed as left out.
 3. The weight of such a pillow goes to the others in proportion to their weights, and the shares still add up to exactly 10,000.
-4. The estimate is never below the lowest reading that was used, nor above the highest.
+4. The estimate is never below the lowest reading that was used, nor above the highest, even with `--round`.
 5. For input that isn't refused, there's an estimate whenever a pillow that has weight has a good reading, and never otherwise. A pillow of weight zero doesn't stand in, even if it's the only one that reported.
 6. The Python module can read the archive folder and none of my other files, and can change nothing. It may learn that they exist.
 7. If any visit has good readings of the course and a pillow that isn't excluded, gaps never prevent a fit, and it uses at least 10 visits or at least half of the longest record.
 8. A pillow that's set aside has no say. Its weight is zero, or the fit is refused, and taking its column out of the archive changes no other pillow's weight.
 9. No estimate is printed when a name is alike to one of the archive's, even if one of the two is excluded.
-10. A checked visit's estimate is what an ordinary run would give from the same readings, with that winter taken out of the archive. No hand measurement from that winter has a say in it.
+10. A checked visit's estimate is what an ordinary run would give from the same readings and step, with that winter taken out of the archive. No hand measurement from that winter has a say in it.
 11. Each winter's weights have to pass the same test as today's. If any are refused, the exit code is 3 and nothing is printed on standard output.
 12. An excluded pillow has no say in any number that's printed.
+13. Rounding never moves an estimate by more than half a step.
+14. Rounding changes no reading, weight or share, nor which pillows are left out, nor which visits are checked.
 
 ## Other rules
 - A pillow that's set aside, whose fitted weight is zero, or that isn't in the archive, is listed as left out. Its reading doesn't count as one that was used.
 - Weights and shares are rounded to whole parts by largest remainder. Pillows are in order of their names' code points, and the earlier one wins a tie.
-- Half a hundredth in the estimate is rounded up.
+- Half a hundredth in the estimate is rounded up. `--round` starts from that figure, so a mean of 212.495 is 212.50, and then 215.00 with a step of 5.
+- A step may be spelled in any way that a reading may, such as `.5`, `0.500` or `5e-1`. A step that's refused is reported before any fault in the readings or the archive.
 - Of weights that fit equally well, as with twin pillows or very few visits, the most even are chosen.
 - A pillow whose record is 0 is always set aside. If every record is 0, not counting the pillows that are excluded, the archive is refused.
 - The choice of pillows never depends on the day, so a retired pillow can set aside the working ones until it's excluded.
