@@ -23,7 +23,7 @@
 - A pillow that's set aside, whose fitted weight is zero, or that isn't in the archive, is listed as left out. Its reading doesn't count as one that was used.
 - Weights and shares are rounded to whole parts by largest remainder. Pillows are in order of their names' code points, and the earlier one wins a tie.
 - Half a hundredth in the estimate is rounded up. `--round` starts from that figure, so a mean of 212.495 is 212.50, and then 215.00 with a step of 5.
-- A step may be spelled in any way that a reading may, such as `.5`, `0.500` or `5e-1`. A step that's refused is reported before any fault in the readings or the archive.
+- A step may be spelled in any way that a reading may, such as `.5`, `0.500` or `5e-1`. A step that's refused is reported before any fault in the readings or the archive. If `--round` is given twice, only the last is read.
 - Of weights that fit equally well, as with twin pillows or very few visits, the most even are chosen.
 - A pillow whose record is 0 is always set aside. If every record is 0, not counting the pillows that are excluded, the archive is refused.
 - The choice of pillows never depends on the day, so a retired pillow can set aside the working ones until it's excluded.

@@ -1,4 +1,4 @@
-// snow-course --archive FOLDER [--check] [--without NAME]... [READINGS]
+// snow-course --archive FOLDER [--check] [--round STEP] [--without NAME]... [READINGS]
 //
 // Estimates a snow course's water equivalent from one day's readings of the pillows near it.
 import cli
@@ -12,11 +12,13 @@ import ./left_out
 import ./names
 import ./readings { Day }
 import ./report
+import ./rounding { Step }
 
 // Estimates a snow course's water equivalent from nearby pillows.
 data Options {
   archive: cli.File,           // the course's past paired readings, as CSV files
   check: Bool,                 // also try today's pillows on past visits
+  round: Step = 0.01,          // round estimates to a multiple of STEP, within the readings used
   without: List<cli.AnyText>,  // exclude this pillow of the archive
   day: cli.File?,              // one day's CSV of pillow, swe and flag (default: standard input)
 }
@@ -24,7 +26,10 @@ data Options {
 // The archive has to stay an option. If it were an operand, Python would be granted the readings
 // too.
 Options is cli.Cli {
-  archive as "--archive FOLDER", without as "--without NAME", day as "READINGS"
+  archive as "--archive FOLDER",
+  round as "--round STEP",
+  without as "--without NAME",
+  day as "READINGS"
 }
 
 fn Options.excluded(self) -> List<Text> { @without.map(name => name.text()) }
@@ -149,12 +154,16 @@ fn run(options: Options) {
       }
   }
 
-  // The report is made from that day and that fit.
+  // The report is made from that day and that fit, with the estimate rounded to the user's step.
   claim if succeeds and not options.check {
     any readings.parse(_) returned day {
       any fitter.fit(_, _) returned fit {
         estimate(fit.weights, day) is some(found)
-          and io.printed() == report.text(found, left_out.list(fit.weights, day), fit)
+          and io.printed() == report.text(
+            rounding.to_step(found, options.round),
+            left_out.list(fit.weights, day),
+            fit,
+          )
       }
     }
   }
@@ -166,7 +175,7 @@ fn run(options: Options) {
         estimate(fit.weights, day) is some(found)
           and last fitter.fit_winters returned winters
           and io.printed() == report.text_with_check(
-            found,
+            rounding.to_step(found, options.round),
             left_out.list(fit.weights, day),
             fit,
             check.try_visits(winters, day, found),
@@ -200,13 +209,14 @@ fn run(options: Options) {
     }
   }
 
+  rounded = rounding.to_step(found, options.round)
   if not options.check {
-    print(report.text(found, unused, fit))
+    print(report.text(rounded, unused, fit))
     return
   }
 
   winters = fit_winters(options)
-  print(report.text_with_check(found, unused, fit, check.try_visits(winters, day, found)))
+  print(report.text_with_check(rounded, unused, fit, check.try_visits(winters, day, found)))
 }
 
 fn main() -> u8 {

@@ -41,6 +41,9 @@ diff expected out
 expect_exit 0 "$PROGRAM" --archive "$PWD/archive/" < day.csv
 diff expected out
 
+expect_exit 0 "$PROGRAM" --archive archive --round 5 day.csv
+sed 's/219.34/220.00/' expected | diff - out
+
 ln -s archive linked
 expect_exit 0 "$PROGRAM" --archive linked day.csv
 diff expected out
@@ -78,3 +81,4 @@ expect_text err '--archive is needed'
 
 expect_exit 0 "$PROGRAM" --help
 expect_text out usage
+expect_text out '--round STEP'

@@ -1,0 +1,3 @@
+date,course,Alpha,Beta
+2026-02-01,125,100,200
+2026-03-01,230,200,320
