@@ -3,6 +3,7 @@ import time
 import ./estimate { Estimate, estimate }
 import ./fitter { Fit, Visit, Winter }
 import ./readings { Day, Swe }
+import ./rounding { Step }
 import ./weights { are_valid }
 
 pub table Reason | text: Str {
@@ -36,7 +37,13 @@ fn replayed(then: Map<Text, Swe>, today: Day) -> Day {
   day
 }
 
-fn outcome_of(visit: Visit, fit_of_others: Fit?, today: Day, found_today: Estimate) -> Outcome {
+fn outcome_of(
+  visit: Visit,
+  fit_of_others: Fit?,
+  today: Day,
+  found_today: Estimate,
+  step: Step,
+) -> Outcome {
   proved require if fit_of_others is some(fit) { are_valid(fit.weights) }
 
   spec has_todays_pillows = found_today.shares.all(share => visit.readings.has(share.pillow))
@@ -58,12 +65,14 @@ fn outcome_of(visit: Visit, fit_of_others: Fit?, today: Day, found_today: Estima
     }
   }
 
-  // Its estimate is the usual one, from the other winters' weights and its own pillow readings.
+  // Its estimate is the usual one, from the other winters' weights and its own pillow readings,
+  // and is rounded as today's is.
   claim if result is :checked(checked) {
     checked.date == visit.date
       and visit.course == checked.course
       and fit_of_others is some(fit)
-      and estimate(fit.weights, replayed(visit.readings, today)) == checked.found
+      and estimate(fit.weights, replayed(visit.readings, today)) is some(found)
+      and checked.found == rounding.to_step(found, step)
   }
 
   // A check never gains from a pillow that today's estimate couldn't have used.
@@ -82,14 +91,19 @@ fn outcome_of(visit: Visit, fit_of_others: Fit?, today: Day, found_today: Estima
 
   if fit_of_others is some(fit)
       and estimate(fit.weights, replayed(visit.readings, today)) is some(found) {
-    return :checked(Checked { date, course, found })
+    return :checked(Checked { date, course, found: rounding.to_step(found, step) })
   }
 
   :not_checked(NotChecked { date, reason: :no_estimate })
 }
 
 // Returns an outcome for each visit, in the same order.
-pub fn try_visits(winters: [Winter], today: Day, found_today: Estimate) -> List<Outcome> {
+pub fn try_visits(
+  winters: [Winter],
+  today: Day,
+  found_today: Estimate,
+  step: Step,
+) -> List<Outcome> {
   proved require fitter.have_valid_weights(winters)
 
   // Each visit is tried, with the fit that came with its own winter.
@@ -97,14 +111,17 @@ pub fn try_visits(winters: [Winter], today: Day, found_today: Estimate) -> List<
   claim every winter in winters {
     every visit in winter.visits {
       result.any(
-        outcome => identical(outcome, outcome_of(visit, winter.fit_of_others, today, found_today))
+        outcome => identical(
+          outcome,
+          outcome_of(visit, winter.fit_of_others, today, found_today, step),
+        )
       )
     }
   }
 
   winters.flat_map(
     winter => winter.visits.map(
-      visit => outcome_of(visit, winter.fit_of_others, today, found_today)
+      visit => outcome_of(visit, winter.fit_of_others, today, found_today, step)
     )
   )
 }

@@ -18,11 +18,16 @@ fn visit_with(course: Swe?, readings: [(Text, Swe)]) -> Visit {
 }
 
 // Today a has all the weight, b has a good reading but no share, and c is as given.
-fn tried(visit: Visit, fit_of_others: Fit?, c_today: readings.Reading? = none) -> Text {
+fn tried(
+  visit: Visit,
+  fit_of_others: Fit?,
+  c_today: readings.Reading? = none,
+  step: Step = 0.01,
+) -> Text {
   var today: Day = Map.of_pairs([("a", :good(1)), ("b", :good(2))])
   if c_today is some(reading) { today["c"] = reading }
   found = estimate(fit_of(10_000, 0, 0).weights, today) else panic("a has a good reading")
-  match try_visits([Winter { visits: [visit], fit_of_others }], today, found)[0] {
+  match try_visits([Winter { visits: [visit], fit_of_others }], today, found, step)[0] {
     :checked(checked) => "{checked.found.swe}"
     :not_checked(skipped) => skipped.reason.text
   }
@@ -36,6 +41,13 @@ test "a past visit uses the pillows that are good today, even those with no shar
 
 test "a visit may lack a pillow that has no share today" {
   expect tried(visit_with(0, [("a", 100)]), fit_of(2500, 7500, 0)) == "100.00"
+}
+
+test "a past visit's estimate is rounded, but not past its own readings that were used" {
+  visit = visit_with(1, [("a", 110), ("b", 190), ("c", 400)])
+  expect tried(visit, fit_of(2500, 2500, 5000), step: 20) == "160.00"
+  expect tried(visit, fit_of(2500, 2500, 5000), step: 100) == "190.00"
+  expect tried(visit, fit_of(2500, 2500, 5000), :good(3), step: 100) == "300.00"
 }
 
 test "the first reason that applies is given" {

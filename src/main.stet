@@ -178,7 +178,7 @@ fn run(options: Options) {
             rounding.to_step(found, options.round),
             left_out.list(fit.weights, day),
             fit,
-            check.try_visits(winters, day, found),
+            check.try_visits(winters, day, found, options.round),
           )
       }
     }
@@ -216,7 +216,8 @@ fn run(options: Options) {
   }
 
   winters = fit_winters(options)
-  print(report.text_with_check(rounded, unused, fit, check.try_visits(winters, day, found)))
+  outcomes = check.try_visits(winters, day, found, options.round)
+  print(report.text_with_check(rounded, unused, fit, outcomes))
 }
 
 fn main() -> u8 {

@@ -611,6 +611,43 @@ test "any other step is refused, whatever the day has" with scenarios {
   })
 }
 
+test "a check measures the rounded estimates against the course's own readings" with scenarios {
+  with_tool(() => {
+    stdout = """
+      Estimate: 210.00
+
+      Pillow  Reading  Weight  Share
+      Alpha    183.00    6632   6632
+      Beta     262.50    3368   3368
+
+      No pillow was left out.
+
+      Weights and shares are in parts per 10,000.
+      Fitted on 4 of 5 visits.
+
+      Visit       Course  Estimate   Error
+      2025-02-01  125.00    150.00   25.00
+      2025-03-01  230.00    260.00   30.00
+      2026-02-01  152.00    130.00  -22.00
+      2026-03-01  262.50    240.00  -22.50
+
+      Not checked  Reason
+      2025-04-01   no course reading
+
+      Checked 4 of 5 visits.
+      Mean error: 2.63
+      Mean miss: 24.88 (12.93%)
+      Nine in ten within: 30.00
+      Course above every reading used: 0
+      Course below every reading used: 0
+
+      """
+
+    rows = "Alpha,183,\nBeta,262.5,\n"
+    expect run_on("published", rows, "--check --round 10") == CommandResult { stdout }
+  })
+}
+
 test "bad input exits with 2, and says where the fault is" with scenarios {
   with_tool(() => {
     expect run_command("{archive} x") == refusal(2, "x: no such file or folder")
