@@ -13,7 +13,7 @@ from pathlib import Path
 sys.dont_write_bytecode = True
 
 import fit_model
-from model_test import NAMES, expected_run, noisy_winters, random_day, run, written
+from model_test import NAMES, expected_run, noisy_winters, published, random_day, run, written
 
 
 def random_archive(rng):
@@ -65,7 +65,7 @@ def rounded(hundredths):
     return "-" * (hundredths < 0 and size > 0) + written(size)
 
 
-def expected_check(archive, good_today, used_today):
+def expected_check(archive, good_today, used_today, step):
     checked, skipped, errors, courses, above, below = [], [], [], [], 0, 0
     for date in sorted(archive):
         visit = good(archive[date])
@@ -79,6 +79,8 @@ def expected_check(archive, good_today, used_today):
             skipped.append([str(date), "no estimate from other winters"])
         else:
             estimate = (sum(parts * visit[p] for p, parts in fit_model.whole_parts(used).items()) + 5000) // 10_000
+            if step:
+                estimate = published(estimate, step, [visit[pillow] for pillow in used])
             courses.append(visit["course"])
             errors.append(estimate - visit["course"])
             above += visit["course"] > max(map(visit.get, used))
@@ -102,15 +104,15 @@ def expected_check(archive, good_today, used_today):
     return lines
 
 
-def expected_checked_run(archive, day):
+def expected_checked_run(archive, day, step=None):
     kept, visits_used = fitted(archive)
     if not kept:
         return 2, []
     weights = dict.fromkeys(pillows_of(archive), 0) | kept
-    code, lines, _ = expected_run(weights, day, visits_used, len(archive), set(weights) - set(kept))
+    code, lines, _ = expected_run(weights, day, visits_used, len(archive), set(weights) - set(kept), step)
     if code == 0:
         good_today = {pillow for pillow, (state, _) in day.items() if state == "good"}
-        lines += expected_check(archive, good_today, {pillow for pillow in good_today if weights.get(pillow)})
+        lines += expected_check(archive, good_today, {pillow for pillow in good_today if weights.get(pillow)}, step)
     return code, lines
 
 

@@ -126,7 +126,14 @@ def run(folder, day, *options):
     return result.returncode, [re.split(" {2,}", line) for line in result.stdout.splitlines() if line], result.stderr
 
 
-def expected_run(weights, day, visits_used, visits, set_aside=()):
+def published(estimate, step, used):
+    """Of the figures between the readings used, returns the one that's closest to the nearest multiple of `step`."""
+    below = estimate - estimate % step
+    multiple = min(below + step, below, key=lambda candidate: abs(candidate - estimate))
+    return multiple if min(used) <= multiple <= max(used) else min(used, key=lambda reading: abs(reading - multiple))
+
+
+def expected_run(weights, day, visits_used, visits, set_aside=(), step=None):
     states = {pillow: day[pillow][0] if pillow in day else "absent" for pillow in sorted(weights)}
     used = [pillow for pillow, state in states.items() if state == "good" and weights[pillow] > 0]
     states |= {pillow: "set aside" for pillow in set_aside if states[pillow] == "good"}
@@ -139,6 +146,8 @@ def expected_run(weights, day, visits_used, visits, set_aside=()):
     readings = {pillow: day[pillow][1] for pillow in used}
     shares = fit_model.whole_parts({pillow: weights[pillow] for pillow in used})
     estimate = int(sum(Fraction(shares[p], 10_000) * readings[p] for p in used) + Fraction(1, 2))
+    if step:
+        estimate = published(estimate, step, readings.values())
     lines = [
         [f"Estimate: {written(estimate)}"],
         ["Pillow", "Reading", "Weight", "Share"],
