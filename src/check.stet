@@ -83,6 +83,11 @@ fn outcome_of(
     }
   }
 
+  // Whatever the step, its estimate lies between the readings that it used.
+  claim if result is :checked(checked) {
+    rounding.is_between_readings(checked.found.swe.units, checked.found.shares)
+  }
+
   date = visit.date
   course = visit.course else return :not_checked(NotChecked { date, reason: :no_course })
   if found_today.shares.any(share => not visit.readings.has(share.pillow)) {
