@@ -83,6 +83,13 @@ A check makes one more fit for each winter. With 8 pillows and 60 winters of 5 v
 
 **Exclude a pillow once it's retired.** The choice of pillows never depends on the day, so a retired one with a long record can set aside those that replaced it, and leave you with no estimate.
 
+## Rounding an estimate
+`--round STEP` rounds the estimate that would have been printed to the nearest multiple of STEP, and exactly halfway goes up. So 219.34 becomes 219.00 with `--round 1`, 219.50 with `--round 0.5`, and 220.00 with `--round 5`. It's still written with two decimals, and nothing else in the day's report changes. STEP is in the readings' unit, is written as a reading is, and has to be above zero. Any other STEP is refused, even on a day with no estimate.
+
+**Rounding stops at the lowest or highest reading that was used,** since an estimate always lies between those. With readings of 11.20 and 11.40, `--round 1` gives 11.20 and not 11.00, and an estimate from one pillow is just its reading. Only then can the figure be something other than a multiple of STEP.
+
+With `--check`, each visit's estimate is rounded in the same way, between the readings that it used. The errors and the summary come from the rounded estimates, and are still given to the hundredth. The course's readings aren't rounded.
+
 ## Exit codes
 | Exit code | Meaning |
 |-|-|
@@ -109,12 +116,17 @@ The operating system's sandbox lets the module read only the archive folder, Pyt
 - A pillow that's missing or bad is listed as left out, one that's excluded is listed as that whatever its reading, and every reason that's given is true, taking the module's word for which pillows the archive has and which were set aside.
 - Each pillow that the weights or the day name has one share or one entry among those left out, and never both. No other name has either.
 
+**Proved of rounding,** for any estimate and any step:
+- It gives the nearest multiple, or the higher of two, whenever that lies between the readings that were used. Otherwise it gives the one of those readings that's closest to that multiple. Working it out can't overflow.
+- The estimate moves by half a step at most, and still lies between the lowest and the highest reading that was used.
+- No reading, weight or share changes. A step of 0.01, which is the default, changes nothing at all.
+
 **Proved of a check,** taking the module's word for each winter's visits and for the fit made without them:
-- Each visit is checked just when none of the three reasons applies. Otherwise it gets the first that does.
-- A checked visit's estimate is the usual one, from that fit and those of the visit's own pillow readings whose pillows are good today. The course's reading isn't used in it.
+- Each visit is checked just when none of the three reasons applies, whatever the step. Otherwise it gets the first that does.
+- A checked visit's estimate is the usual one, from that fit and those of the visit's own pillow readings whose pillows are good today, rounded to the same step as today's. The course's reading isn't used in it.
 - For any list of checked visits, the means, the percentage, the bound on nine in ten and the counts above and below are as described above, with their rounding.
 
-**Proved of a run:** nothing of the report is printed until the day has been read and the fit accepted. It's then made from that day and that fit, and a check from the winters' fits too. Those are asked for only with `--check` and an estimate, and if they fail, nothing of the report is printed. Nothing of it is printed if a name in the day or the fit is alike to one in the fit. The day is read from where the command line says. Short of a crash, a run fails only if the day can't be read or isn't accepted, there's no fit or no estimate, the winters' fits fail, there's such a pair of names, or a write fails. The proof stops where the estimate, the two lists and the visits' outcomes are laid out as text.
+**Proved of a run:** nothing of the report is printed until the day has been read and the fit accepted. It's then made from that day and that fit, with the estimate rounded to the step, and a check from the winters' fits too. Those are asked for only with `--check` and an estimate, and if they fail, nothing of the report is printed. Nothing of it is printed if a name in the day or the fit is alike to one in the fit. The day is read from where the command line says. Short of a crash, a run fails only if the day can't be read or isn't accepted, there's no fit or no estimate, the winters' fits fail, there's such a pair of names, or a write fails. The proof stops where the estimate, the two lists and the visits' outcomes are laid out as text.
 
 **Only tested:**
 - All of the Python, including which pillows are set aside and that its weights fit best. The built program is compared with a separate model, on exact blends and on noisy archives with blank cells, bad cells and different columns each winter, and with pillows that come and go. The fit is also compared on pillows whose readings are nearly the same.
@@ -125,4 +137,4 @@ The operating system's sandbox lets the module read only the archive folder, Pyt
 - That the fit names every pillow of the archive, and that a name is read the same way there as in the day's readings. Catching alike names relies on both.
 - That the module is given the folder that was named, that a valid fit is accepted, and that the sandbox refuses reads and changes.
 - Which share is rounded up.
-- The command line, the report's layout, the messages with their line numbers, and the exit codes.
+- The command line, including how a step is read and which are refused, the report's layout, the messages with their line numbers, and the exit codes.
