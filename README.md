@@ -100,33 +100,45 @@ With `--check`, each visit's estimate is rounded in the same way, between the re
 | 4 | The report couldn't be written. |
 
 ## How sure it is
-**Checked on every run:** the module's weights are nonnegative and add up to exactly 10,000, each names a different pillow, a pillow that's set aside or excluded has none, the pillows excluded are just those that were named, and the visits used are at least one and no more than the visits counted. In a check, each winter's fit has to pass the same test, and to count as many visits as the other winters have. It's proved that no other weights reach an estimate, today's or a past visit's. The names and counts aren't compared with the archive, which only the module reads.
+Nothing is proved of the Python module, and only it reads the archive. So the proofs take its word for which pillows and visits the archive has, which pillows are set aside, and what each fit was made from. They also rely on Stet's libraries to split cells and read numbers. They begin once the command line has been read, and stop where the results are laid out as text.
 
-The operating system's sandbox lets the module read only the archive folder, Python itself and the system's programs and libraries, and write no file. It can still learn that another file exists, and its size.
+**Checked on every run:** the module's fit is refused unless it passes these tests. It's proved that no other weights reach an estimate, today's or a past visit's.
+- The weights are nonnegative and add up to exactly 10,000, and each names a different pillow.
+- A pillow that's set aside or excluded has no weight, and the pillows excluded are just those that were named.
+- The fit says that it used at least one visit, and no more than it counted.
+- In a check, each winter's fit passes the same tests, and counts as many visits as the other winters have.
 
-**Proved of the day's readings,** for any text, with Stet's libraries splitting the cells and reading the numbers:
+The operating system's sandbox lets the module read only the archive folder with all that's below it, Python itself, and the system's programs and libraries, which on Linux include all of /usr. It can write no file. It can still learn that another file exists, and its size.
+
+**Proved of the day's readings,** for any text:
 - A pillow whose row is flagged bad is bad. Otherwise it's missing if its `swe` is blank, and if not, its reading is the number in its own row. A pillow with no row has no reading.
-- The text is accepted just when it's valid CSV that's blank, or whose header has each of the three columns once and whose other rows are sound. A sound row is blank, or has as many cells as the header, a name that no other row has, and a flag and value as described above.
+- Blank rows are ignored, and a file with no other rows is accepted.
+- Any other text is accepted just when it's valid CSV, its header has each of the three columns once, and every row is sound. A sound row has as many cells as the header, a name that no other row has, and a valid flag. Unless it's flagged bad, its `swe` is a reading or is blank.
 
-**Proved of the estimate,** for any accepted weights and any day:
+**Proved of the estimate,** before `--round`, for any accepted weights and any day:
 - There's an estimate just when some pillow that has weight has a good reading. Those pillows, and no others, have shares.
 - The shares add up to exactly 10,000. Each is less than one part from its exact proportion, and never below the pillow's own weight.
 - The estimate is the mean of those pillows' readings, weighted by their shares, to the nearest hundredth. Working it out can't overflow.
 - It lies between the lowest and the highest reading that was used.
-- A pillow that's missing or bad is listed as left out, one that's excluded is listed as that whatever its reading, and every reason that's given is true, taking the module's word for which pillows the archive has and which were set aside.
-- Each pillow that the weights or the day name has one share or one entry among those left out, and never both. No other name has either.
+- Every pillow in the fit or the day's readings is listed exactly once, either with a share or as left out. No other name is listed.
+- Every reason for leaving a pillow out is true. An excluded pillow's reason is `excluded`, whatever its reading.
 
 **Proved of rounding,** for any estimate and any step:
-- It gives the nearest multiple, or the higher of two, whenever that lies between the readings that were used. Otherwise it gives the one of those readings that's closest to that multiple. Working it out can't overflow.
+- It gives the nearest multiple of the step, and exactly halfway goes up. But if that multiple is outside the readings that were used, it gives the closest of those readings.
 - The estimate moves by half a step at most, and still lies between the lowest and the highest reading that was used.
 - No reading, weight or share changes. A step of 0.01, which is the default, changes nothing at all.
+- Working it out can't overflow.
 
-**Proved of a check,** taking the module's word for each winter's visits and for the fit made without them:
+**Proved of a check:**
 - Each visit is checked just when none of the three reasons applies, whatever the step. Otherwise it gets the first that does.
-- A checked visit's estimate is the usual one, from that fit and those of the visit's own pillow readings whose pillows are good today, rounded to the same step as today's. The course's reading isn't used in it.
-- For any list of checked visits, the means, the percentage, the bound on nine in ten and the counts above and below are as described above, with their rounding.
+- A checked visit's estimate is made and rounded as today's is. It uses the fit that the module gave for that winter, and the visit's own readings of the pillows that are good today. The course's reading has no part in that step. Leaving the winter out of the fit is only tested.
+- For any list of checked visits, the means, the percentage, "Nine in ten within" and the counts above and below are as described above, with their rounding.
 
-**Proved of a run:** nothing of the report is printed until the day has been read and the fit accepted. It's then made from that day and that fit, with the estimate rounded to the step, and a check from the winters' fits too. Those are asked for only with `--check` and an estimate, and if they fail, nothing of the report is printed. Nothing of it is printed if a name in the day or the fit is alike to one in the fit. The day is read from where the command line says. Short of a crash, a run fails only if the day can't be read or isn't accepted, there's no fit or no estimate, the winters' fits fail, there's such a pair of names, or a write fails. The proof stops where the estimate, the two lists and the visits' outcomes are laid out as text.
+**Proved of a run:**
+- The day's readings come from the file that was named, or from standard input if none was.
+- The report is made from those readings and the accepted fit, with the estimate rounded to the step. A check also uses the winters' fits, which are made only with `--check` and an estimate.
+- No part of the report is printed if the readings or any fit fails, or if a name is alike to one of the archive's.
+- Short of a crash, a run fails only for one of those causes, because there's no estimate, or because the report can't be written.
 
 **Only tested:**
 - All of the Python, including which pillows are set aside and that its weights fit best. The built program is compared with a separate model, on exact blends and on noisy archives with blank cells, bad cells and different columns each winter, and with pillows that come and go. The fit is also compared on pillows whose readings are nearly the same.
