@@ -32,3 +32,46 @@ None of these is counted as a bug, but each could hurt a user. Unless another is
 6. **The archive takes more forms of date than its message says.** `2024-W05` is read as 2024-01-29, and `20240201xx` as 2024-02-01. No case was found in which a likely date lands in the wrong winter.
 
 The other gaps that README.md and NOTES.md name behave as described, and the owner has settled them: a retired pillow can leave no estimate until it's excluded, and a pillow of weight zero never stands in.
+
+## 2027-01-07, a second review, of commit 0965a55
+**One small bug found.** It stops the run, and no case of it gave a wrong figure.
+
+### Bug: a valid note in an excluded column stops the run
+The note here is `"wet" snow`, typed with a space in front, and quoted as CSV requires:
+
+    date,course,A,B,notes
+    2025-02-01,125,100,200," ""wet"" snow"
+    2026-03-01,230,200,320,
+
+Run it with `--without notes`, with A at 100 and B at 200.
+
+- **The right answer** is 125.00, with exit code 0. README.md says that a column of notes can be excluded, and that every fit is then made as if it weren't there. NOTES.md asks only that its cells be valid CSV, and says that spaces around a cell's text are ignored. This space is inside the cell's quotes, not outside them.
+- **The program** gives no estimate, exit code 2, and `line 2: a quoted cell can't have a space before its opening quote`. The cell has no such space.
+
+It happens whenever a note begins with a space of any kind and then a quote mark. The same note is accepted without its space, and with its space in the day's readings.
+
+### What was tried
+This review looked where the first didn't.
+- 1,500 drawn notes, written as valid CSV in both files, with the archive's column of notes in every position. 34 were refused by the bug above, and the rest all gave the same report.
+- 600 fits of 7 to 14 pillows, with twins, blends, zeros and few visits, against a separate exact solver. The weights agreed to within their rounding, including the choice of the most even.
+- Ways of starting it: through a link on the PATH, with an empty or misleading environment, from a deleted folder, with closed streams, by paths with `..` after a link, and 40 runs at once.
+- The day's readings from a terminal, a named pipe and a slow nonblocking pipe, and a long report to a slow reader.
+- Interrupting, killing and pausing a check, and killing the module during one. None left a process behind or printed part of a report.
+- Replacing the archive's folder while the command waits for the day's readings. It stops with exit code 2, though the message is just `Permission denied`.
+- Repeated options, and pillows' names that look like options. None let the module read another folder.
+- Files joined end to end, in UTF-16 or padded with zero bytes, years from 1 to 9999, a day with 300,000 pillows, and a check of 20,000 visits. README.md's times for 8 and 25 pillows hold.
+
+### For the owner to decide
+None of these is counted as a bug. The first four exit with 0. Unless another is given, the archive is the first review's, with A at 100 and B at 200.
+
+1. **A column that's never good today can still spoil the estimate.** Below, Z is a dead pillow that logged zeros. The fit uses it to scale A down, giving A 8000, Z 2000 and B nothing. With A at 250, B at 200 and Z flagged bad, all of Z's weight goes to A, and the estimate is 250.00. With `--without Z` it's 200.85. A column that isn't a pillow, such as the snow's `density` or `depth`, is fitted in the same way, and is then listed only as `missing`. This follows SPEC.md, and `--check` shows a mean miss of 19.69%, but README.md suggests excluding only notes and retired pillows. Should it name these too?
+
+       date,course,A,B,Z
+       2025-02-01,100,125,95,0
+       2025-03-01,200,250,210,0
+       2026-03-01,300,375,295,0
+
+2. **If `--archive` is given twice, the first folder is ignored,** even if it doesn't exist. Take a second folder with the visits `2023-02-01,200,100,200` and `2024-03-01,320,200,320`. Naming both gives 200.00 or 125.00, depending on their order, and "Fitted on 2 of 2 visits". In one folder, the four visits give 162.50. `--without` does add up when it's repeated, and NOTES.md gives the rule only for `--round`. Should a second `--archive` be refused?
+3. **A whole winter can drop out with no warning.** If those two visits are in a file that was saved as `b.csv.txt`, or that a failed copy left empty, the estimate is 125.00 in place of 162.50. NOTES.md allows both, and the only sign is the count of visits. Should an empty .csv file be refused?
+4. **A logger's positive code is taken as a reading.** One more visit, `2024-03-01,230,9999,320`, takes A's weight from 7500 to zero, and the estimate from 125.00 to 200.00. The reason given is just `its fitted weight is zero`. A negative code is refused, but no reading is too high in practice.
+5. **An exact fit makes a check slow with fewer pillows than the first review found.** With 40 pillows and 10 winters of 4 visits, `--check` took 0.3 seconds on noisy readings. It took about 45 when the course's column was a copy of one pillow, or the mean of two. With 30 pillows it took at most 8. It isn't counted, since hand measurements wouldn't match so exactly.
