@@ -679,6 +679,21 @@ test "a day's stray quote is found even if a later row's quote closes it" with s
   })
 }
 
+test "ditto marks in the archive don't swallow a visit" with scenarios {
+  with_tool(() => {
+    expect run_on("ditto_marks", "A,100,\nB,200,\n", "--without notes")
+      == refusal(2, "testdata/ditto_marks: visits.csv: line 3: a cell holds a line break")
+  })
+}
+
+test "ditto marks in the day's readings don't swallow a pillow" with scenarios {
+  with_tool(() => {
+    write_file("day.csv", "pillow,swe,flag,notes\na,100,,\"\nb,200,,\"\n")
+    expect run_command("{archive} day.csv")
+      == refusal(2, "day.csv: line 2: a cell holds a line break")
+  })
+}
+
 test "refused weights exit with 3, and nothing is printed" with scenarios {
   Fitter.fit.answer_next(:malformed)
   with_tool(() => {
