@@ -46,6 +46,14 @@ spec fn filled(table: [List<Text>]) -> [List<Text>] {
   table.filter(row => not row.all(text => text.is_blank()))
 }
 
+spec fn has_one_line_per_row(table: [List<Text>]) -> Bool {
+  every row in table {
+    every text in row {
+      every byte in text.bytes { byte != '\n' and byte != '\r' }
+    }
+  }
+}
+
 // What a row has under a heading, without the spaces around it.
 spec fn cell(header: [Text], row: [Text], heading: Str) -> Str {
   at = header.find_where(name => unicode.trim(name) == heading) else return ""
@@ -184,6 +192,11 @@ pub fn parse(text: Str) -> Day {
   // A pillow that any row flags as bad is bad, whatever else the text has.
   claim if succeeds {
     csv.rows(text, ',') returns table and has_each_flagged_pillow_as_bad(result, filled(table))
+  }
+
+  // No line is hidden inside a cell of another line's row, even of one that's blank.
+  claim if succeeds {
+    csv.rows(text, ',') returns table and has_one_line_per_row(table)
   }
 
   // The text is refused only if it isn't CSV, or its header or a row is at fault.

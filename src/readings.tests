@@ -1,5 +1,10 @@
 fn parse_rows(rows: Str) -> Day { parse("pillow,swe,flag\n{rows}") }
 
+fn refusal_of(text: Str) -> Text? {
+  _ = parse(text) catch e { return "{e}" }
+  none
+}
+
 test "a reading is good, missing or bad" {
   expect parse_rows("a,412.5,\nb,0,ok\nc,,\nd,,ok\ne,380,bad\nf,-99.9,bad\ng,,bad\n")
     == Map.of_pairs([
@@ -85,6 +90,37 @@ test "any fault's message first names the line on which its row begins" {
   }
 
   panic("the text should be refused")
+}
+
+test "whatever quotes the notes have, a day is refused or has the pillow of every line" {
+  notes = ["", "x", `"`, `""`, `"x`, `x"`, `"x"`]
+  var text = "pillow,swe,flag,note\n"
+  for pillow in ["a", "b", "c"] { text.add("{pillow},1,,{notes[each(0..notes.size)]}\n") }
+  day = parse(text) catch _ { return }
+  expect day.keys() == ["a", "b", "c"]
+}
+
+test "a line break in any cell is refused, at the line where its row begins" {
+  var rows: List<List<Text>> = [
+    ["", "", "", ""],
+    ["pillow", "swe", "flag", "note"],
+    ["a", "1", "ok", "windy"],
+    ["", "", "", ""],
+    ["b", "-99.9", "bad", ""],
+  ]
+
+  row_at = each(0..5)
+  edit text = rows[row_at][each(0..4)]
+  line_break = each("\n", "\r", "\r\n")
+  text = each("\"{line_break}{text}\"", "\"{text}{line_break}\"", "\"{text}{line_break}x\"")
+  expect refusal_of(rows.map(row => row.join(",")).join("\n"))
+    == "line {row_at + 1}: a cell holds a line break"
+}
+
+test "the first of any number of ditto marks is blamed" {
+  var text = "pillow,swe,flag,note\na,1,,windy\n"
+  for at in 0..each(2..6) { text.add("b{at},1,,\"\n") }
+  expect refusal_of(text) == "line 3: a cell holds a line break"
 }
 
 test "any water equivalent is read as it was written" (swe: Swe) {

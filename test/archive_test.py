@@ -1,5 +1,6 @@
 #!/usr/bin/env python3
 """Tests how the Python module reads an archive."""
+import contextlib
 import datetime
 import itertools
 import os
@@ -24,6 +25,10 @@ def read(files, excluded=frozenset()):
             Path(folder, name).parent.mkdir(exist_ok=True)
             Path(folder, name).write_bytes(contents)
         return archive.read(folder, excluded)
+
+
+def written(rows, newline="\n"):
+    return "".join(",".join(row) + newline for row in rows).encode()
 
 
 class ArchiveTest(unittest.TestCase):
@@ -108,6 +113,35 @@ class ArchiveTest(unittest.TestCase):
             contents = (before + blank + row + ending).replace("\n", newline).encode()
             with self.subTest(contents[:100]), self.assertRaisesRegex(ArchiveError, f"^x.csv: line {line}: "):
                 read({"x.csv": contents})
+
+    def test_whatever_quotes_the_notes_have_a_file_is_refused_or_has_the_visit_of_every_line(self):
+        dates = [FEBRUARY, MARCH, datetime.date(2025, 4, 1)]
+        all_notes = itertools.product(["", "x", '"', '""', '"x', 'x"', '"x"'], repeat=3)
+        for notes, column, newline in itertools.product(all_notes, [0, 2, 3], ["\n", "\r"]):
+            rows = [["date", "course", "a"]] + [[str(date), "1", "2"] for date in dates]
+            for row, note in zip(rows, ["notes", *notes]):
+                row.insert(column, note)
+            with self.subTest(rows), contextlib.suppress(ArchiveError):
+                visits = read({"x.csv": written(rows, newline)}, {"notes"})
+                self.assertEqual([visit.date for visit in visits], dates)
+
+    def test_a_line_break_in_any_cell_is_refused_at_the_line_where_its_row_begins(self):
+        blank = ["", "", "", ""]
+        rows = [blank, ["date", "course", "a", "notes"], ["2025-02-01", "1", "bad", "windy"], blank, ["", "", "", "x"]]
+        shapes = ['"\n{}"', '"{}\n"', '"{}\nx"']
+        for at, column, shape, line_break in itertools.product(range(5), range(4), shapes, ["\n", "\r", "\r\n"]):
+            broken = [list(row) for row in rows]
+            broken[at][column] = shape.format(rows[at][column]).replace("\n", line_break)
+            with self.subTest(broken):
+                message = f"x.csv: line {at + 1}: a cell holds a line break"
+                self.assert_refused({"x.csv": written(broken)}, message, {"notes"})
+
+    def test_the_first_of_any_number_of_ditto_marks_is_blamed(self):
+        for count in range(2, 6):
+            dittos = "".join(f'2025-03-0{day + 1},1,2,"\n' for day in range(count))
+            files = {"x.csv": f"date,course,a,notes\n2025-02-01,1,2,windy\n{dittos}".encode()}
+            with self.subTest(count):
+                self.assert_refused(files, "x.csv: line 3: a cell holds a line break", {"notes"})
 
     def test_an_excluded_column_has_no_readings_and_makes_no_row_a_visit(self):
         contents = b'date,notes,course,a\n2025-02-01,"icy, late",1,2\n,new tube,,\n2025-03-01,7,3,4\n'
