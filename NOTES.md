@@ -18,6 +18,7 @@
 12. An excluded pillow has no say in any number that's printed.
 13. Rounding never moves an estimate by more than half a step.
 14. Rounding changes no reading, weight or share, nor which pillows are left out, nor which visits are checked.
+15. In a file that's accepted, each line is one row: no visit or pillow disappears into another row's cell.
 
 ## Other rules
 - A pillow that's set aside, whose fitted weight is zero, or that isn't in the archive, is listed as left out. Its reading doesn't count as one that was used.
@@ -35,6 +36,7 @@
 - A date may be in the archive only once, and a pillow in a day's readings only once.
 - Two alike names that only the day has are both listed as not in the archive. Names are compared last, so any other fault in the input is reported first.
 - Names, headings and flags are case-sensitive. Blank rows, and spaces of any kind around a cell's text, are ignored in both files, and so are extra columns in the day's readings. A space outside a cell's quotes stops the run.
+- A line break inside a cell's quotes is refused even at the edge of its text, or in a row that's otherwise blank. A stray quote that doesn't close as a valid cell is reported as invalid CSV instead. A carriage return by itself, outside quotes, ends a line in the archive, and is invalid CSV in the day's readings.
 - The day's header has to name pillow, swe and flag once each, even if no row follows. An empty file is a day on which every pillow is missing.
 - A negative reading is refused unless it's flagged bad.
 - A value that's flagged bad isn't read, so it may be anything. Any other value or flag that can't be understood stops the run.

@@ -38,6 +38,8 @@ The fit finds the kept pillows' nonnegative weights, adding up to one, with the 
     Gin Flat,183,
     Tenaya,-99.9,bad
 
+**Keep each row on one line,** in both files. A cell that holds a line break is refused, even in a heading, an excluded or extra column, or a value that's flagged bad. So don't use `"` as a ditto mark, since CSV takes two of those for the quotes of one cell. The message gives the file and the line where the row begins.
+
 **Spell each pillow the same way everywhere.** Two names are *alike* if they differ only in plain spaces and in the case of A to Z, as `Gin Flat`, `Gin flat` and `GinFlat` do. The input is refused, with both spellings, if a pillow in the day's readings is alike to one of the archive's, or if two of the archive's are alike.
 
 Other misspellings aren't caught. `Gin Falt`, or a name with another accent or an invisible character, is another pillow. In the day's readings it's listed as `not in the archive`, and the estimate is made without it. In the archive it has a record of its own. So read the list of pillows left out.
@@ -112,8 +114,9 @@ The operating system's sandbox lets the module read only the archive folder with
 
 **Proved of the day's readings,** for any text:
 - A pillow whose row is flagged bad is bad. Otherwise it's missing if its `swe` is blank, and if not, its reading is the number in its own row. A pillow with no row has no reading.
-- Blank rows are ignored, and a file with no other rows is accepted.
-- Any other text is accepted just when it's valid CSV, its header has each of the three columns once, and every row is sound. A sound row has as many cells as the header, a name that no other row has, and a valid flag. Unless it's flagged bad, its `swe` is a reading or is blank.
+- Text that isn't valid CSV, or has a line break in any cell, is refused.
+- Otherwise blank rows are ignored, and a file with no other rows is accepted.
+- Any other text is accepted just when its header has each of the three columns once, and every row is sound. A sound row has as many cells as the header, a name that no other row has, and a valid flag. Unless it's flagged bad, its `swe` is a reading or is blank.
 
 **Proved of the estimate,** before `--round`, for any accepted weights and any day:
 - There's an estimate just when some pillow that has weight has a good reading. Those pillows, and no others, have shares.
@@ -142,6 +145,7 @@ The operating system's sandbox lets the module read only the archive folder with
 
 **Only tested:**
 - All of the Python, including which pillows are set aside and that its weights fit best. The built program is compared with a separate model, on exact blends and on noisy archives with blank cells, bad cells and different columns each winter, and with pillows that come and go. The fit is also compared on pillows whose readings are nearly the same.
+- That each line of the archive is one row.
 - That gaps never prevent a fit or leave it too few visits, and that taking out the column of a pillow that's set aside changes no other weight.
 - Which winter a visit is in, that a winter's fit is made without it, and that the visits come in order of date with their own readings. Whole checks are compared with the model, and checked estimates with ordinary runs on the archive without that winter.
 - That an excluded pillow has no say in the other weights or in a check, by comparing with runs on the archive without its column, and that an unknown name is refused with exit code 2.

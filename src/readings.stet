@@ -15,6 +15,7 @@ pub type Day = Map<Text, Reading>
 data Columns { pillow: Size, swe: Size, flag: Size, count: Size }
 
 pub table Problem | message: LogLine {
+  line_break      | "a cell holds a line break"
   bad_header      | "the header needs the columns pillow, swe and flag, once each"
   wrong_size      | "the row has a different number of cells than the header"
   no_name         | "the pillow has no name"
@@ -163,6 +164,9 @@ fn add_row(edit day: Day, row: [Text], columns: Columns) {
 
 fn is_filled(row: [Text]) -> Bool { row.any(cell => not cell.is_blank()) }
 
+// To CSV, ditto marks on two lines are the quotes of one cell, which swallows the second line.
+fn has_line_break(row: [Text]) -> Bool { row.any(cell => cell.has('\n') or cell.has('\r')) }
+
 // Reads the text again, to find the line on which the filled row at this position starts.
 fn invalid_row(text: Str, at: Size, problem: Problem) -> InvalidRow {
   var reader = csv.reader(text, ','), seen = 0
@@ -173,11 +177,18 @@ fn invalid_row(text: Str, at: Size, problem: Problem) -> InvalidRow {
   InvalidRow { line: reader.line, problem }
 }
 
-// Reads the text again, to find the line on which the row that isn't CSV starts.
-fn invalid_csv(text: Str, error: csv.ParseError) -> InvalidCsv {
+// Returns the rows, unless the text isn't CSV or a cell holds a line break.
+fn one_line_rows(text: Str) -> List<List<Text>> {
+  rows = csv.rows(text, ',') catch _ { none }
+  if rows is some(found) and not found.any(row => has_line_break(row)) { return found }
+
+  // Reads the text again, to blame the first row that has either fault.
   var reader = csv.reader(text, ',')
-  while reader.next() catch _ { false } {}
-  InvalidCsv { line: reader.line, error }
+  while reader.next() catch error { fail InvalidCsv { line: reader.line, error } } {
+    if has_line_break(reader.row) { break }
+  }
+
+  fail InvalidRow { line: reader.line, problem: :line_break }
 }
 
 // Reads CSV that has the columns pillow, swe and flag.
@@ -199,11 +210,14 @@ pub fn parse(text: Str) -> Day {
     csv.rows(text, ',') returns table and has_one_line_per_row(table)
   }
 
-  // The text is refused only if it isn't CSV, or its header or a row is at fault.
-  claim succeeds == (csv.rows(text, ',') returns table and is_valid_table(filled(table)))
+  // The text is refused only if it isn't CSV with a row on each line, or its header or a row is at
+  // fault.
+  claim succeeds
+    == (csv.rows(text, ',') returns table
+      and has_one_line_per_row(table)
+      and is_valid_table(filled(table)))
 
-  all_rows = csv.rows(text, ',') catch e { fail invalid_csv(text, e) }
-  rows = all_rows.filter(row => is_filled(row))
+  rows = one_line_rows(text).filter(row => is_filled(row))
   header = rows.first() else return Map()
   columns = find_columns(header) catch problem { fail invalid_row(text, 0, problem) }
   var day: Day = Map()

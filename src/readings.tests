@@ -63,15 +63,15 @@ test "extra columns are ignored, even if they have the same name" {
   expect parse("note,pillow,swe,flag,note\nbad,a,1,,bad\n") == Map.of_pairs([("a", :good(1))])
 }
 
-test "a fault's line counts blank rows, and line breaks in a cell" {
+test "a fault's line counts blank rows" {
   expect parse(
-    "\n,\npillow,swe,flag,note\na,1,,\"two\nlines\"\n,,,\nb,x,,\nc,1,,\n"
-  ) fails InvalidRow { line: 7, problem: :bad_number }
+    "\n,\npillow,swe,flag,note\na,1,,\"one line\"\n,,,\nb,x,,\nc,1,,\n"
+  ) fails InvalidRow { line: 6, problem: :bad_number }
   expect parse("\n,\npillow\na\n") fails InvalidRow { line: 3, problem: :bad_header }
 }
 
 test "any fault's message first names the line on which its row begins" {
-  before = "pillow,swe,flag\n" + each("", "\n\n", ",,\n", "\"a\nz\",1,\n")
+  before = "pillow,swe,flag\n" + each("", "\n\n", ",,\n", "\"a,z\",1,\n")
   row = each(
     "b,\"1,",
     "\"b\n\",\"1,",

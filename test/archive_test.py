@@ -92,6 +92,7 @@ class ArchiveTest(unittest.TestCase):
 
     def test_a_fault_names_the_line_on_which_its_row_begins(self):
         faulty_headers = ['date,"course,a', '"date\n",a', 'date,course,"a\n",a', 'date,"course\n", "a"']
+        faulty_headers += ["date,a", "date,course,a,a", 'date,course, "a"']
         faulty_rows = [
             '2025-02-01,"1,1',
             '2025-02-01,"1\n","1',
@@ -101,12 +102,16 @@ class ArchiveTest(unittest.TestCase):
             '2025-02-30,"1\n",1',
             '2025-01-01,"1\n",1',
             '2025-02-01,x,"1\n"',
+            '2025-02-01,1, "1"',
+            "2025-02-01,1",
+            "2025-02-30,1,1",
+            "2025-01-01,1,1",
             "2025-02-01,x,1",
             '2025-02-01,"1' + "\n1" * 70_000,
         ]
-        start = 'date,course,"a\n"\n2025-01-01,"\n1",1\n'
+        start = 'date,course,"a"\n2025-01-01,"1",1\n'
         cases = [("", row) for row in faulty_headers] + [(start, row) for row in faulty_rows]
-        blanks = ["", "\n\n", ',,\n"\n"\n']
+        blanks = ["", "\n\n", ',,\n""\n']
         endings = ["", "\n", "\n\n2025-03-01,1,1\n", '\n2025-03-01,"1",1\n']
         for (before, row), blank, ending, newline in itertools.product(cases, blanks, endings, ["\n", "\r\n", "\r"]):
             line = 1 + (before + blank).count("\n")

@@ -35,13 +35,14 @@ class SpellingTest(unittest.TestCase):
         self.plain = run(written(ARCHIVE), written(DAY))
         self.assertEqual((self.plain[0], self.plain[1].splitlines()[0]), (0, "Estimate: 13.00"))
 
-    def test_spaces_around_the_cells_change_nothing(self):
+    def test_spaces_around_the_cells_change_nothing_unless_they_are_line_breaks(self):
         paddings = [(space, space) for space in SPACES if space not in "\r\n"]
         paddings += [('"' + space, space + '"') for space in SPACES]
         for padding in paddings:
+            expected = (2, "") if padding[0] in ('"\r', '"\n') else self.plain
             with self.subTest(padding):
-                self.assertEqual(run(written(ARCHIVE, *padding), written(DAY)), self.plain)
-                self.assertEqual(run(written(ARCHIVE), written(DAY, *padding)), self.plain)
+                self.assertEqual(run(written(ARCHIVE, *padding), written(DAY)), expected)
+                self.assertEqual(run(written(ARCHIVE), written(DAY, *padding)), expected)
 
     def test_a_space_outside_the_quotes_of_a_name_is_refused(self):
         for space in [space for space in SPACES if space not in "\r\n"]:

@@ -117,6 +117,9 @@ def add_rows(visits, reader, is_excluded):
     line = 1  # Where the row being read begins. The reader only knows where it has stopped.
     try:
         for cells in reader:
+            # To CSV, ditto marks on two lines are the quotes of one cell, which swallows the second line.
+            if any("\n" in cell or "\r" in cell for cell in cells):
+                raise ArchiveError("a cell holds a line break")
             row = [trim(cell) for cell in cells]
             if any(row):
                 if header is None:
