@@ -694,6 +694,13 @@ test "ditto marks in the day's readings don't swallow a pillow" with scenarios {
   })
 }
 
+test "a second archive doesn't replace the first" with scenarios {
+  with_tool(() => {
+    expect run_on("two_winters", "Alpha,100,\nBeta,200,\n", "--archive testdata/two_visits")
+      == refusal(2, "--archive can only be given once (see --help)")
+  })
+}
+
 test "refused weights exit with 3, and nothing is printed" with scenarios {
   Fitter.fit.answer_next(:malformed)
   with_tool(() => {
