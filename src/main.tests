@@ -701,6 +701,49 @@ test "a second archive doesn't replace the first" with scenarios {
   })
 }
 
+test "an archive that's named twice is refused, however the command line is spelled"
+    with scenarios {
+  first = each("--archive testdata/two_visits", "--archive=testdata/two_visits", "--archive x")
+  second = each("--archive testdata/two_visits", "--archive=testdata/inches")
+  others = each(
+    "",
+    "day.csv",
+    "--check --check --round 1 --round 5",
+    "--without --",
+    "--without --without",
+  )
+  arguments = each(
+    "{others} {first} {second}",
+    "{first} {others} {second}",
+    "{first} {second} {others} {second}",
+  )
+  with_tool(() => {
+    write_file("day.csv", "pillow,swe,flag\nAlpha,100,\n")
+    expect run_command(arguments) == refusal(2, "--archive can only be given once (see --help)")
+  })
+}
+
+test "a pillow or a file that's called --archive isn't a second archive" with scenarios {
+  name = each("--archive", "--archive=x")
+  with_tool(() => {
+    expect run_on("two_visits", "", "--without {name}")
+      == refusal(2, "testdata/two_visits: there's no pillow named \"{name}\" to exclude")
+
+    write_file(name, "pillow,swe,flag\nAlpha,100,\n")
+    expect run_on("two_visits", "", "-- {name}").stdout.starts_with("Estimate: 100.00\n")
+  })
+}
+
+test "the other options may be repeated, and only the last step is read" with scenarios {
+  first_step = each("5", "0", "mm")
+  with_tool(() => {
+    rows = "Alpha,205,\nBeta,262.36,\n"
+    once = run_on("two_visits", rows, "--check --round 1")
+    expect once.stdout.starts_with("Estimate: 219.00\n")
+    expect run_on("two_visits", rows, "--check --round {first_step} --check --round 1") == once
+  })
+}
+
 test "refused weights exit with 3, and nothing is printed" with scenarios {
   Fitter.fit.answer_next(:malformed)
   with_tool(() => {
