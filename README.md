@@ -23,7 +23,7 @@ Build it with `stet build`, which needs Python 3.11 or later and a C compiler. K
 ## Input
 Use one unit throughout, such as millimeters or inches. A reading is a number from 0 up, with at most two decimals.
 
-**The archive** is a folder of .csv files for one course, such as one for each winter. Its path has to be UTF-8, with no line break. A row is a visit: its date, the hand measurement, and a column for each pillow. Leave a missing reading blank, and write `bad` in place of a bad one.
+**The archive** is a folder of .csv files for one course, such as one for each winter. Its path has to be UTF-8, with no line break. A second `--archive` is refused, even for the same folder. A row is a visit: its date, the hand measurement, and a column for each pillow. Leave a missing reading blank, and write `bad` in place of a bad one.
 
     date,course,Gin Flat,Ostrander,Tenaya,White Wolf
     2025-04-29,561,402,749,bad,590

@@ -34,6 +34,24 @@ Options is cli.Cli {
 
 fn Options.excluded(self) -> List<Text> { @without.map(name => name.text()) }
 
+// cli.read keeps the last of a repeated option, and can't refuse repeats of just one. A List of
+// folders wouldn't do, since what Python is granted has to come straight from an option.
+fn count_archives() -> Size {
+  var count: Size = 0, is_value = false
+  for argument in Env.args() {
+    if is_value {
+      is_value = false
+      continue
+    }
+
+    if argument == "--" { break }
+    if argument == "--archive" or argument.starts_with("--archive=") { count += 1 }
+    is_value = argument == "--archive" or argument == "--round" or argument == "--without"
+  }
+
+  count
+}
+
 table Cause        | exit_code: u8 {
   no_usable_pillow | 1
   bad_input        | 2
@@ -222,6 +240,10 @@ fn run(options: Options) {
 
 fn main() -> u8 {
   options = cli.read<Options>("snow-course") catch e { return cli.report(e) }
+  if count_archives() > 1 {
+    return cli.report(cli.invalid("snow-course", "--archive can only be given once"))
+  }
+
   run(options) catch failure {
     return io.report(
       failure.cause.exit_code,
