@@ -744,6 +744,43 @@ test "the other options may be repeated, and only the last step is read" with sc
   })
 }
 
+test "an empty file in the archive doesn't drop a winter" with scenarios {
+  with_tool(() => {
+    expect run_on("failed_copy", "A,100,\nB,200,\n")
+      == refusal(2, "testdata/failed_copy: 2024.csv: it's empty, or has only blank rows")
+  })
+}
+
+test "a file may have just a header, and one that's ignored may be empty" with scenarios {
+  with_tool(() => {
+    stdout = """
+      Estimate: 125.00
+
+      Pillow  Reading  Weight  Share
+      A        100.00    7500   7500
+      B        200.00    2500   2500
+
+      No pillow was left out.
+
+      Weights and shares are in parts per 10,000.
+      Fitted on 2 of 2 visits.
+
+      """
+
+    expect run_on("no_visits_yet", "A,100,\nB,200,") == CommandResult { stdout }
+  })
+}
+
+test "a day whose readings are empty has every pillow missing" with scenarios {
+  input = each("", "\n,,\n")
+  with_tool(() => {
+    expect run_command("--archive testdata/two_visits", input) == CommandResult {
+      ..refusal(1, "there's no estimate, since no pillow that has weight has a good reading"),
+      stdout: "Left out  Reason\nAlpha     missing\nBeta      missing\n",
+    }
+  })
+}
+
 test "refused weights exit with 3, and nothing is printed" with scenarios {
   Fitter.fit.answer_next(:malformed)
   with_tool(() => {

@@ -1,0 +1,2 @@
+
+date,course,A,B,C
