@@ -19,6 +19,7 @@ def make_socket(path):
 
 KINDS = {
     "file": lambda path: Path(path).write_text(winter(2026)),
+    "empty file": lambda path: Path(path).touch(),
     "folder": os.mkdir,
     "pipe": os.mkfifo,
     "socket": make_socket,

@@ -62,6 +62,17 @@ class ArchiveTest(unittest.TestCase):
     def test_other_files_are_ignored(self):
         self.assertEqual(read({"notes.txt": b"\xff", "._2025.csv": b"\xff", "empty.csv": b""}), [])
 
+    def test_a_file_needs_a_header_but_no_visits(self):
+        blanks = ["", "\n", "\r\n", "\r", " \t\xa0\n", ",,\n", '""," "\n']
+        for mark, first, second, last in itertools.product(["", "\ufeff"], blanks, blanks, ["", " ", ","]):
+            for name, excluded in [("2024.csv", set()), ("2026.CSV", {"a"})]:
+                with self.subTest(mark + first + second + last, name=name):
+                    files = {"2025.csv": HEADER + b"2025-02-01,1,1\n"}
+                    with_header = {name: f"{mark}{first}date,course,b\n{second}{last}".encode()}
+                    self.assertEqual(read(files | with_header, excluded), read(files, excluded))
+                    blank = {name: f"{mark}{first}{second}{last}".encode()}
+                    self.assert_refused(files | blank, f"{name}: it's empty, or has only blank rows", excluded)
+
     def test_a_subfolder_is_ignored_whatever_its_name(self):
         contents = HEADER + b"2025-02-01,1,1\n"
         self.assertEqual(read({"old/x.csv": contents, "old.csv/x.csv": contents}), [])
