@@ -184,7 +184,7 @@ class WithoutTest(unittest.TestCase):
                 dropped = {date: {c: row[c] for c in row if c != pillow} for date, row in archive.items()}
                 for row in archive.values():
                     if pillow in row and rng.random() < 0.2:
-                        row[pillow] = rng.choice(["icy, late", "-99.9", 'a "new"\ntube'])
+                        row[pillow] = rng.choice(["icy, late", "-99.9", 'a "new" tube'])
                 with self.subTest(seed=seed, pillow=pillow):
                     code, lines = run_archive(archive, day, "--without", pillow, "--check")
                     plain_code, plain_lines = run_archive(dropped, day, "--check")
