@@ -37,7 +37,7 @@
 - Two alike names that only the day has are both listed as not in the archive. Names are compared last, so any other fault in the input is reported first.
 - Names, headings and flags are case-sensitive. Blank rows, and spaces of any kind around a cell's text, are ignored in both files, and so are extra columns in the day's readings. A space outside a cell's quotes stops the run.
 - A line break inside a cell's quotes is refused even at the edge of its text, or in a row that's otherwise blank. A stray quote that doesn't close as a valid cell is reported as invalid CSV instead. A carriage return by itself, outside quotes, ends a line in the archive, and is invalid CSV in the day's readings.
-- The day's header has to name pillow, swe and flag once each, even if no row follows. An empty file is a day on which every pillow is missing.
+- The day's header has to name pillow, swe and flag once each, even if no row follows. An empty file of readings is a day on which every pillow is missing.
 - A negative reading is refused unless it's flagged bad.
 - A value that's flagged bad isn't read, so it may be anything. Any other value or flag that can't be understood stops the run.
 - A fault in a row of either file names the line on which that row begins. If a day's misplaced quote is found on a later line, the message gives that line too. A file that isn't UTF-8 is named without a line.

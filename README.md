@@ -28,6 +28,8 @@ Use one unit throughout, such as millimeters or inches. A reading is a number fr
     date,course,Gin Flat,Ostrander,Tenaya,White Wolf
     2025-04-29,561,402,749,bad,590
 
+A .csv file that's empty, or has only blank rows, is refused by name, since a failed copy may have lost its winter. One that has a header and no visits is fine.
+
 A pillow's *record* is the number of visits at which both it and the course have a good reading. The pillows are taken in order of record, longest first, and by name on a tie. Each is kept if it, the course and the pillows kept so far all have good readings at 10 visits or more, or at half of the longest record or more. Otherwise it's *set aside* with weight zero, and on a day when it has a good reading, it's left out as `too few visits to fit`.
 
 The fit finds the kept pillows' nonnegative weights, adding up to one, with the least squared error over the visits that have them all. "Fitted on" counts those visits.
@@ -145,7 +147,7 @@ The operating system's sandbox lets the module read only the archive folder with
 
 **Only tested:**
 - All of the Python, including which pillows are set aside and that its weights fit best. The built program is compared with a separate model, on exact blends and on noisy archives with blank cells, bad cells and different columns each winter, and with pillows that come and go. The fit is also compared on pillows whose readings are nearly the same.
-- That each line of the archive is one row.
+- That each line of the archive is one row, and that an empty file there is refused.
 - That gaps never prevent a fit or leave it too few visits, and that taking out the column of a pillow that's set aside changes no other weight.
 - Which winter a visit is in, that a winter's fit is made without it, and that the visits come in order of date with their own readings. Whole checks are compared with the model, and checked estimates with ordinary runs on the archive without that winter.
 - That an excluded pillow has no say in the other weights or in a check, by comparing with runs on the archive without its column, and that an unknown name is refused with exit code 2.

@@ -60,7 +60,7 @@ class ArchiveTest(unittest.TestCase):
         self.assert_refused({"x.csv": b'date, course, "Gin Flat"\n2025-02-01, 1, 2\n'}, message)
 
     def test_other_files_are_ignored(self):
-        self.assertEqual(read({"notes.txt": b"\xff", "._2025.csv": b"\xff", "empty.csv": b""}), [])
+        self.assertEqual(read({"notes.txt": b"\xff", "._2025.csv": b"\xff", ".empty.csv": b"", "empty.txt": b""}), [])
 
     def test_a_file_needs_a_header_but_no_visits(self):
         blanks = ["", "\n", "\r\n", "\r", " \t\xa0\n", ",,\n", '""," "\n']

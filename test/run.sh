@@ -58,9 +58,10 @@ expect_exit 2 timeout 20 "$PROGRAM" --archive archive day.csv
 expect_text err "archive: 2027.csv: it isn't a regular file"
 rm archive/2027.csv
 
-# The sandbox lets the module open /dev/null, where it would find a winter with no visits.
+# The sandbox lets the module open /dev/null, which it would take for an empty file.
 ln -s /dev/null archive/2027.csv
 expect_exit 2 "$PROGRAM" --archive archive day.csv
+expect_text err "archive: 2027.csv: it isn't a regular file"
 rm archive/2027.csv
 
 # A link that can't be followed stops the run. Skipping it would drop a winter from the fit.

@@ -17,7 +17,7 @@ def written(rows, before="", after=""):
     return "".join(",".join(before + cell + after for cell in row) + "\n" for row in rows)
 
 
-def run_files(archive, day, later_winter=""):
+def run_files(archive, day, later_winter="date,course\n"):
     Path("archive").mkdir(exist_ok=True)
     Path("archive/visits.csv").write_bytes(archive.encode())
     Path("archive/winter.csv").write_bytes(later_winter.encode())

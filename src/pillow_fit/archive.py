@@ -130,6 +130,8 @@ def add_rows(visits, reader, is_excluded):
             line = reader.line_num + 1
     except (ArchiveError, csv.Error) as error:
         raise ArchiveError(f"line {line}: {error}") from error
+    if header is None:
+        raise ArchiveError("it's empty, or has only blank rows")
 
 
 def parse_header(row):
