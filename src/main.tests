@@ -781,6 +781,44 @@ test "a day whose readings are empty has every pillow missing" with scenarios {
   })
 }
 
+test "a note may begin with a space and a quote mark, inside its own quotes" with scenarios {
+  with_tool(() => {
+    input = """
+      pillow,swe,flag,notes
+      A,100,," ""wet"" snow"
+      B,200,,"\"\""
+
+      """
+
+    stdout = """
+      Estimate: 125.00
+
+      Pillow  Reading  Weight  Share
+      A        100.00    7500   7500
+      B        200.00    2500   2500
+
+      Left out  Reason
+      notes     excluded
+
+      Weights and shares are in parts per 10,000.
+      Fitted on 2 of 2 visits.
+
+      """
+
+    expect run_command("--archive testdata/quoted_notes --without notes", input)
+      == CommandResult { stdout }
+  })
+}
+
+test "a space outside a note's quotes is refused" with scenarios {
+  with_tool(() => {
+    expect run_on("space_before_quote", "A,100,\nB,200,\n", "--without notes") == refusal(
+      2,
+      "testdata/space_before_quote: visits.csv: line 3: a quoted cell can't have a space before its opening quote",
+    )
+  })
+}
+
 test "refused weights exit with 3, and nothing is printed" with scenarios {
   Fitter.fit.answer_next(:malformed)
   with_tool(() => {
