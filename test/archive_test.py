@@ -59,6 +59,18 @@ class ArchiveTest(unittest.TestCase):
         message = "x.csv: line 1: a quoted cell can't have a space before its opening quote"
         self.assert_refused({"x.csv": b'date, course, "Gin Flat"\n2025-02-01, 1, 2\n'}, message)
 
+    def test_any_quoted_text_is_read_unless_a_space_is_outside_its_quotes(self):
+        texts = ["".join(chars) for size in range(4) for chars in itertools.product(' ",x', repeat=size)]
+        quoted = ['"' + text.replace('"', '""') + '"' for text in texts]
+        message = "x.csv: line 2: a quoted cell can't have a space before its opening quote"
+        for earlier, cell in itertools.product(["", " x ", '5" of snow', '""', '" ""x"", """'], quoted):
+            start = f"date,b,c,course\n2025-02-01,{earlier},"
+            with self.subTest(earlier=earlier, cell=cell):
+                visits = read({"x.csv": f"{start}{cell},1\n".encode()}, {"b", "c"})
+                self.assertEqual(visits, [Visit(FEBRUARY, 100, {"b": None, "c": None})])
+                if "," not in cell:
+                    self.assert_refused({"x.csv": f"{start} {cell},1\n".encode()}, message, {"b", "c"})
+
     def test_other_files_are_ignored(self):
         self.assertEqual(read({"notes.txt": b"\xff", "._2025.csv": b"\xff", ".empty.csv": b"", "empty.txt": b""}), [])
 
