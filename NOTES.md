@@ -19,6 +19,7 @@
 13. Rounding never moves an estimate by more than half a step.
 14. Rounding changes no reading, weight or share, nor which pillows are left out, nor which visits are checked.
 15. In a file that's accepted, each line is one row: no visit or pillow disappears into another row's cell.
+16. A valid one-line note beside a visit or a reading, in an excluded or extra column, never changes the report or the exit code.
 
 ## Other rules
 - A pillow that's set aside, whose fitted weight is zero, or that isn't in the archive, is listed as left out. Its reading doesn't count as one that was used.

@@ -148,6 +148,7 @@ The operating system's sandbox lets the module read only the archive folder with
 **Only tested:**
 - All of the Python, including which pillows are set aside and that its weights fit best. The built program is compared with a separate model, on exact blends and on noisy archives with blank cells, bad cells and different columns each winter, and with pillows that come and go. The fit is also compared on pillows whose readings are nearly the same.
 - That each line of the archive is one row, and that an empty file there is refused.
+- That a valid one-line note in an excluded or extra column changes nothing.
 - That gaps never prevent a fit or leave it too few visits, and that taking out the column of a pillow that's set aside changes no other weight.
 - Which winter a visit is in, that a winter's fit is made without it, and that the visits come in order of date with their own readings. Whole checks are compared with the model, and checked estimates with ordinary runs on the archive without that winter.
 - That an excluded pillow has no say in the other weights or in a check, by comparing with runs on the archive without its column, and that an unknown name is refused with exit code 2.

@@ -8,7 +8,7 @@ from collections import Counter
 from dataclasses import dataclass
 from decimal import Decimal
 from fractions import Fraction
-from itertools import groupby
+from itertools import groupby, tee
 from pathlib import Path
 
 # A number has the same form and range here as in a day's readings.
@@ -103,7 +103,7 @@ def add_file(visits, folder, name, is_excluded):
         if not path.resolve().is_relative_to(Path(folder).resolve()):
             raise OSError(None, "it's a link that leads out of the folder")
         with open(path, encoding="utf-8-sig", newline="") as file:
-            add_rows(visits, csv.reader(file, strict=True), is_excluded)
+            add_rows(visits, file, is_excluded)
     except OSError as error:
         raise ArchiveError(f"{shown}: {error.strerror}") from error
     except UnicodeDecodeError as error:
@@ -112,26 +112,41 @@ def add_file(visits, folder, name, is_excluded):
         raise ArchiveError(f"{shown}: {error}") from error
 
 
-def add_rows(visits, reader, is_excluded):
+def add_rows(visits, file, is_excluded):
+    lines, texts = tee(file)
     header = None
-    line = 1  # Where the row being read begins. The reader only knows where it has stopped.
+    line = 1  # Where the row being read begins. Each row before it was one line.
     try:
-        for cells in reader:
-            # To CSV, ditto marks on two lines are the quotes of one cell, which swallows the second line.
-            if any("\n" in cell or "\r" in cell for cell in cells):
-                raise ArchiveError("a cell holds a line break")
-            row = [trim(cell) for cell in cells]
+        for cells, text in zip(csv.reader(lines, strict=True), texts):
+            check_cells(cells, text)
+            row = [cell.strip(SPACES) for cell in cells]
             if any(row):
                 if header is None:
                     header = parse_header(row)
                     blanks = {pillow: "" for pillow in set(header) - {"date", "course"} if is_excluded(pillow)}
                 else:
                     add_visit(visits, header, row, blanks)
-            line = reader.line_num + 1
+            line += 1
     except (ArchiveError, csv.Error) as error:
         raise ArchiveError(f"line {line}: {error}") from error
     if header is None:
         raise ArchiveError("it's empty, or has only blank rows")
+
+
+def check_cells(cells, text):
+    """Refuses what the csv module would misread. `text` is the row's first line, which shows what was quoted."""
+    # To CSV, ditto marks on two lines are the quotes of one cell, which swallows the second line.
+    if any("\n" in cell or "\r" in cell for cell in cells):
+        raise ArchiveError("a cell holds a line break")
+
+    start = 0
+    for cell in cells:
+        if text.startswith('"', start):
+            start += cell.count('"') + 2  # Its own quotes were doubled, and it had one at each end.
+        elif cell.lstrip(SPACES).startswith('"'):
+            # After a space, the csv module takes a cell's quotes for part of its text.
+            raise ArchiveError("a quoted cell can't have a space before its opening quote")
+        start += len(cell) + 1
 
 
 def parse_header(row):
@@ -154,14 +169,6 @@ def add_visit(visits, header, row, blanks):
         raise ArchiveError(f"the visit of {date} is in the archive twice")
     readings = {column: parse_reading(column, cell) for column, cell in cells.items()}
     visits[date] = Visit(date, course=readings.pop("course"), pillows=readings)
-
-
-def trim(cell):
-    trimmed = cell.strip(SPACES)
-    # After a space, the csv module takes a cell's quotes for part of its text.
-    if trimmed.startswith('"') and not cell.startswith('"'):
-        raise ArchiveError("a quoted cell can't have a space before its opening quote")
-    return trimmed
 
 
 def parse_date(cell):
