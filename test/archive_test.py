@@ -95,6 +95,16 @@ class ArchiveTest(unittest.TestCase):
             with self.subTest(cell[:30]):
                 self.assert_refused({"x.csv": HEADER + f"2025-02-01,1,{cell}\n".encode()}, message)
 
+    def test_a_very_long_value_is_refused_without_hanging(self):
+        message = "x.csv: line 2: a must be a number from 0 up with at most two decimals, bad or blank"
+        digits = "9" * 1_000_000
+        for cell in [digits, f"{digits}x", f"1.{digits}", f"1.{digits.replace('9', '0')}1"]:
+            self.assert_refused({"x.csv": HEADER + f"2025-02-01,1,{cell}\n".encode()}, message)
+
+    def test_the_largest_reading_is_read_exactly(self):
+        files = {"x.csv": HEADER + b"2025-02-01,92233720368547758.07,0e999\n"}
+        self.assertEqual(read(files), [Visit(FEBRUARY, 2**63 - 1, {"a": 0})])
+
     def test_a_copied_file_does_not_count_twice(self):
         contents = HEADER + b"2025-02-01,1,1\n"
         message = "y.csv: line 2: the visit of 2025-02-01 is in the archive twice"

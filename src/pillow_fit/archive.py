@@ -7,13 +7,16 @@ import stat
 from collections import Counter
 from dataclasses import dataclass
 from decimal import Decimal
-from fractions import Fraction
 from itertools import groupby, tee
 from pathlib import Path
 
+# A note may be longer than the csv module allows by default. This is the most that it takes on every system.
+csv.field_size_limit(2**31 - 1)
+
 # A number has the same form and range here as in a day's readings.
-NUMBER = re.compile(r"[+-]?([0-9]+\.?[0-9]*|\.[0-9]+)([eE][+-]?[0-9]{1,3})?")
-MAX_HUNDREDTHS = 2**63 - 1
+NUMBER = re.compile(r"[+-]?([0-9]+(\.[0-9]*)?|\.[0-9]+)([eE][+-]?[0-9]{1,3})?")
+HUNDREDTH = Decimal("0.01")
+MAX_READING = (2**63 - 1) * HUNDREDTH
 
 # A pillow that leaves this many visits to fit on is kept, however long the others' records are.
 ENOUGH_VISITS = 10
@@ -182,7 +185,7 @@ def parse_reading(column, cell):
     if cell in ("", "bad"):
         return None
     if NUMBER.fullmatch(cell):
-        hundredths = Fraction(Decimal(cell)) * 100  # Fraction alone raises an error on very long text.
-        if hundredths.denominator == 1 and 0 <= hundredths <= MAX_HUNDREDTHS:
-            return int(hundredths)
+        number = Decimal(cell)
+        if 0 <= number <= MAX_READING and number == number.quantize(HUNDREDTH):
+            return int(number / HUNDREDTH)
     raise ArchiveError(f"{column} must be a number from 0 up with at most two decimals, bad or blank")
