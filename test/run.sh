@@ -83,3 +83,11 @@ expect_text err '--archive is needed'
 expect_exit 0 "$PROGRAM" --help
 expect_text out usage
 expect_text out '--round STEP'
+
+# Runs the program with a standard output that's always full.
+to_full_disk() { "$PROGRAM" "$@" > /dev/full; }
+
+if [ -c /dev/full ]; then
+  expect_exit 4 to_full_disk --help
+  expect_text err 'snow-course: the output is incomplete'
+fi
