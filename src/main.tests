@@ -829,11 +829,40 @@ test "refused weights exit with 3, and nothing is printed" with scenarios {
   })
 }
 
-test "lost output exits with 4" with scenarios {
+test "lost output exits with 4, whatever was being printed" with scenarios {
+  arguments = each(
+    "{archive} day.csv",
+    "{archive} day.csv --check",
+    "{archive} no_estimate.csv",
+    "--help",
+    "-h",
+    "{archive} day.csv --help",
+  )
   with_tool(() => {
     write_file("day.csv", "pillow,swe,flag\na,1,\n")
-    process = start_command("{archive} day.csv")
+    write_file("no_estimate.csv", "")
+    process = start_command(arguments)
     process.close_output()
     expect process.wait_for_exit(1m) == 4
+    expect process.stderr().starts_with("snow-course: the output is incomplete: ")
+  })
+}
+
+test "the help lists the options" with scenarios {
+  option = each("--help", "-h")
+  with_tool(() => {
+    stdout = """
+      usage: snow-course [options] [READINGS]
+      Estimates a snow course's water equivalent from nearby pillows.
+        READINGS          one day's CSV of pillow, swe and flag (default: standard input)
+        --archive FOLDER  the course's past paired readings, as CSV files (required)
+        --check           also try today's pillows on past visits
+        --round STEP      round estimates to a multiple of STEP, within the readings used (0.01 by default)
+        --without NAME    exclude this pillow of the archive (can be repeated)
+        -h, --help
+
+      """
+
+    expect run_command(option) == CommandResult { stdout }
   })
 }
