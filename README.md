@@ -101,7 +101,7 @@ With `--check`, each visit's estimate is rounded in the same way, between the re
 | 1 | No pillow that has weight has a good reading. Only the pillows left out are printed. |
 | 2 | The command line, the readings or the archive can't be used, two names are alike, `--without` names no pillow of the archive, or the Python module can't be loaded. |
 | 3 | The Python module crashed while fitting, or its answer was refused, for today or for any winter of a check. |
-| 4 | The report couldn't be written. |
+| 4 | The report, or the help, couldn't be written in full. |
 
 ## How sure it is
 Nothing is proved of the Python module, and only it reads the archive. So the proofs take its word for which pillows and visits the archive has, which pillows are set aside, and what each fit was made from. They also rely on Stet's libraries to split cells and read numbers. They begin once the command line has been read, and stop where the results are laid out as text.

@@ -238,18 +238,22 @@ fn run(options: Options) {
   print(report.text_with_check(rounded, unused, fit, outcomes))
 }
 
+fn Failure.report(self) -> u8 {
+  io.report(@cause.exit_code, "snow-course: {system.unquoted_line(@message)}")
+}
+
 fn main() -> u8 {
-  options = cli.read<Options>("snow-course") catch e { return cli.report(e) }
+  // If the library printed the help, it would choose the exit code for lost output.
+  options = cli.read<Options>("snow-course", prints_help: false) catch e {
+    if e.reason is not :help { return cli.report(e) }
+    print(e.help.map(line => "{line}\n").join("")) catch failure { return failure.report() }
+    return 0
+  }
+
   if count_archives() > 1 {
     return cli.report(cli.invalid("snow-course", "--archive can only be given once"))
   }
 
-  run(options) catch failure {
-    return io.report(
-      failure.cause.exit_code,
-      "snow-course: {system.unquoted_line(failure.message)}",
-    )
-  }
-
+  run(options) catch failure { return failure.report() }
   0
 }
