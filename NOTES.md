@@ -1,7 +1,7 @@
 # Notes
 
 ## Open questions about the spec
-**May `--round` take an estimate outside the readings that were used?** The ticket asks for the nearest multiple of the step, and SPEC.md says that the estimate always lies between the lowest and highest of those readings (rule 4). They clash when that multiple is outside them: readings of 11.20 and 11.40 with `--round 1` would give 11.00. The ticket doesn't name rule 4, so it's kept, and rounding stops at the reading that it would pass, here 11.20. That figure isn't a multiple of the step, and an estimate from one pillow is always just its reading. If a bulletin's figure may lie outside the readings, rule 4 has to be about the estimate before rounding.
+None.
 
 ## Rules that must always hold
 1. Fitted weights are accepted only if none is negative and they add up to exactly 10,000. Each has to name a pillow, and no pillow may have two. The visits used have to be at least one, and no more than the archive is said to have.

@@ -579,6 +579,26 @@ test "rounding doesn't take the estimate past the readings that were used" with 
   })
 }
 
+test "an estimate from one pillow is its reading, whatever the step" with scenarios {
+  with_tool(() => {
+    stdout = """
+      Estimate: 183.40
+
+      Pillow  Reading  Weight  Share
+      Alpha    183.40    7500  10000
+
+      Left out  Reason
+      Beta      missing
+
+      Weights and shares are in parts per 10,000.
+      Fitted on 2 of 2 visits.
+
+      """
+
+    expect run_on("two_visits", "Alpha,183.4,\n", "--round 1") == CommandResult { stdout }
+  })
+}
+
 test "a step is written as a reading is" with scenarios {
   step = each(".5", "0.500", "+0.5", "5e-1")
   with_tool(() => {
