@@ -46,6 +46,11 @@ The fit finds the kept pillows' nonnegative weights, adding up to one, with the 
 
 Other misspellings aren't caught. `Gin Falt`, or a name with another accent or an invisible character, is another pillow. In the day's readings it's listed as `not in the archive`, and the estimate is made without it. In the archive it has a record of its own. So read the list of pillows left out.
 
+**Nor are these caught,** and each can change the estimate:
+- A file that's cut short in its last cell isn't noticed, nor is one that's misnamed, such as `2024.csv.txt`.
+- A logger's positive code, such as 9999, counts as a reading unless it's marked bad.
+- Every column of the archive but `date` and `course` is fitted as a pillow. So use `--without` to exclude a dead pillow's zeros, or a column such as depth.
+
 ## Checking an estimate
 `--check` follows the report with a trial of today's pillows on past visits. If there's no estimate today, it changes nothing.
 
@@ -156,4 +161,4 @@ The operating system's sandbox lets the module read only the archive folder with
 - That the fit names every pillow of the archive, and that a name is read the same way there as in the day's readings. Catching alike names relies on both.
 - That the module is given the folder that was named, that a valid fit is accepted, and that the sandbox refuses reads and changes.
 - Which share is rounded up.
-- The command line, including how a step is read and which are refused, the report's layout, the messages with their line numbers, and the exit codes.
+- The command line, including how a step is read, which are refused, and that a second `--archive` is. Also the report's layout, the messages with their line numbers, and the exit codes.
