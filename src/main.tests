@@ -886,3 +886,150 @@ test "the help lists the options" with scenarios {
     expect run_command(option) == CommandResult { stdout }
   })
 }
+
+test "a check, a step and an excluded column work together" with scenarios {
+  with_tool(() => {
+    write_file("day.csv", "pillow,swe,flag\nA,100,\nB,200,\n")
+    stdout = """
+      Estimate: 140.00
+
+      Pillow  Reading  Weight  Share
+      A        100.00    6251   6251
+      B        200.00    3749   3749
+
+      Left out  Reason
+      notes     excluded
+
+      Weights and shares are in parts per 10,000.
+      Fitted on 4 of 4 visits.
+
+      Visit       Course  Estimate   Error
+      2025-02-01  125.00    150.00   25.00
+      2025-03-01  112.00    111.00   -1.00
+      2026-02-01  150.00    130.00  -20.00
+      2026-03-01  118.00    119.00    1.00
+
+      Checked 4 of 4 visits.
+      Mean error: 1.25
+      Mean miss: 11.75 (9.31%)
+      Nine in ten within: 25.00
+      Course above every reading used: 0
+      Course below every reading used: 0
+
+      """
+
+    expect run_command(
+      "--archive testdata/noted_winters --check --round 10 --without notes day.csv"
+    ) == CommandResult { stdout }
+  })
+}
+
+test "with no snow at any visit, the weights are even and a check gives no percentage"
+    with scenarios {
+  with_tool(() => {
+    stdout = """
+      Estimate: 30.00
+
+      Pillow  Reading  Weight  Share
+      A         10.00    3334   3334
+      B         20.00    3333   3333
+      C         60.00    3333   3333
+
+      No pillow was left out.
+
+      Weights and shares are in parts per 10,000.
+      Fitted on 2 of 2 visits.
+
+      Visit       Course  Estimate  Error
+      2025-05-01    0.00      0.00   0.00
+      2026-05-01    0.00      0.00   0.00
+
+      Checked 2 of 2 visits.
+      Mean error: 0.00
+      Mean miss: 0.00
+      Nine in ten within: 0.00
+      Course above every reading used: 0
+      Course below every reading used: 0
+
+      """
+
+    expect run_on("no_snow", "A,10,\nB,20,\nC,60,\n", "--check") == CommandResult { stdout }
+  })
+}
+
+test "a pillow that's called --archive can be excluded" with scenarios {
+  with_tool(() => {
+    stdout = """
+      Estimate: 130.00
+
+      Pillow  Reading  Weight  Share
+      A        100.00    7500   7500
+      B        200.00    2500   2500
+
+      Left out   Reason
+      --archive  excluded
+
+      Weights and shares are in parts per 10,000.
+      Fitted on 2 of 2 visits.
+
+      """
+
+    arguments = "--archive=testdata/odd_name --without --archive --round mm --round 10"
+    expect run_command(arguments, input: "pillow,swe,flag\nA,100,\nB,200,\n")
+      == CommandResult { stdout }
+  })
+}
+
+test "both files may be a spreadsheet's export, with the columns in any order" with scenarios {
+  with_tool(() => {
+    stdout = """
+      Estimate: 125.00
+
+      Pillow  Reading  Weight  Share
+      A        100.00    7500   7500
+      B        200.00    2500   2500
+
+      No pillow was left out.
+
+      Weights and shares are in parts per 10,000.
+      Fitted on 2 of 2 visits.
+
+      """
+
+    input = "\u{feff}flag,note,swe,pillow\r\n\r\nok,\"icy, late\",100,A\r\n,,200, B \r\n"
+    expect run_command("--archive testdata/spreadsheet", input) == CommandResult { stdout }
+  })
+}
+
+test "a misspelled name to exclude is reported before the notes that it leaves in" with scenarios {
+  with_tool(() => {
+    expect run_on("notes", "A,100,\nB,200,\n", "--without Notes")
+      == refusal(2, `testdata/notes: there's no pillow named "Notes" to exclude`)
+  })
+}
+
+test "of two faults in the archive, the earlier file's is reported" with scenarios {
+  with_tool(() => {
+    expect run_on("two_faults", "A,100,\nB,200,\n") == refusal(
+      2,
+      "testdata/two_faults: 2025.csv: line 3: B must be a number from 0 up with at most two decimals, bad or blank",
+    )
+  })
+}
+
+test "the line of a day's fault counts the blank rows before it" with scenarios {
+  with_tool(() => {
+    input = "\npillow,swe,flag\nA,100,\n,,\nA,200,\n"
+    expect run_command("--archive testdata/no_visits_yet", input)
+      == refusal(2, "standard input: line 5: this pillow is listed twice")
+  })
+}
+
+test "a day's stray quote is blamed on its own row, even the first" with scenarios {
+  with_tool(() => {
+    expect run_on("no_visits_yet", "A,\"100,\nB,200,\n\"C, upper\",1,\n") == refusal(
+      2,
+      "standard input: in the row that begins on line 2, there's text after a cell's closing quote, on line 4 (a quote inside a quoted cell has to be doubled)",
+    )
+  })
+}
