@@ -2,10 +2,14 @@
 """Puts each kind of thing that a folder can hold in the archive, as a .csv file, and runs the built program."""
 import os
 import socket
-import subprocess
+import sys
 import tempfile
 import unittest
 from pathlib import Path
+
+sys.dont_write_bytecode = True
+
+from support import program
 
 
 def winter(year):
@@ -42,13 +46,11 @@ def outcome(kind, place):
         KINDS[kind](f"{top}/{place}")
         if place != "archive/2026.csv":
             os.symlink(f"../{place}", f"{top}/archive/2026.csv")
-        command = [os.environ["PROGRAM"], "--archive", "archive"]
-        day = "pillow,swe,flag\na,1,\n"
-        result = subprocess.run(command, cwd=top, input=day, capture_output=True, text=True, timeout=20)
+        result = program.run("--archive", "archive", input="pillow,swe,flag\na,1,\n", cwd=top, timeout=20)
 
-    if result.returncode == 0:
+    if result.code == 0:
         return result.stdout.splitlines()[-1]
-    return result.returncode, result.stdout, result.stderr.rpartition(": ")[0]
+    return result.code, result.stdout, result.stderr.rpartition(": ")[0]
 
 
 class ArchiveEntriesTest(unittest.TestCase):

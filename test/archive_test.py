@@ -27,7 +27,7 @@ def read(files, excluded=frozenset()):
         return archive.read(folder, excluded)
 
 
-def written(rows, newline="\n"):
+def unquoted_csv(rows, newline="\n"):
     return "".join(",".join(row) + newline for row in rows).encode()
 
 
@@ -160,7 +160,7 @@ class ArchiveTest(unittest.TestCase):
             for row, note in zip(rows, ["notes", *notes]):
                 row.insert(column, note)
             with self.subTest(rows), contextlib.suppress(ArchiveError):
-                visits = read({"x.csv": written(rows, newline)}, {"notes"})
+                visits = read({"x.csv": unquoted_csv(rows, newline)}, {"notes"})
                 self.assertEqual([visit.date for visit in visits], dates)
 
     def test_a_line_break_in_any_cell_is_refused_at_the_line_where_its_row_begins(self):
@@ -172,7 +172,7 @@ class ArchiveTest(unittest.TestCase):
             broken[at][column] = shape.format(rows[at][column]).replace("\n", line_break)
             with self.subTest(broken):
                 message = f"x.csv: line {at + 1}: a cell holds a line break"
-                self.assert_refused({"x.csv": written(broken)}, message, {"notes"})
+                self.assert_refused({"x.csv": unquoted_csv(broken)}, message, {"notes"})
 
     def test_the_first_of_any_number_of_ditto_marks_is_blamed(self):
         for count in range(2, 6):

@@ -12,8 +12,8 @@ from pathlib import Path
 
 sys.dont_write_bytecode = True
 
-import fit_model
 from model_test import NAMES, expected_run, noisy_winters, published, random_day, run, written
+from support import fit_model
 
 
 def random_archive(rng):

@@ -2,10 +2,14 @@
 """Runs a copy of the built program with faulty code in place of its Python module."""
 import os
 import shutil
-import subprocess
+import sys
 import textwrap
 import unittest
 from pathlib import Path
+
+sys.dont_write_bytecode = True
+
+from support import program
 
 REFUSAL = (
     "snow-course: the Python module didn't give a valid fit, with one weight for each pillow, none negative, "
@@ -14,9 +18,9 @@ REFUSAL = (
 
 
 def setUpModule():
-    program = os.environ["PROGRAM"]
-    shutil.copy(program, "copy")
-    shutil.copytree(f"{program}.foreign", "copy.foreign", symlinks=True)
+    built = os.environ["PROGRAM"]
+    shutil.copy(built, "copy")
+    shutil.copytree(f"{built}.foreign", "copy.foreign", symlinks=True)
     Path("archive").mkdir()
     Path("archive/visits.csv").write_text("date,course,a\n")
     Path("day.csv").write_text("pillow,swe,flag\na,100,\nb,200,\nc,300,\n")
@@ -30,8 +34,7 @@ def run_with_module(body, preamble="import os, socket", options=(), winters_body
     bodies = {"fit": body, "fit_winters": winters_body}
     functions = [f"def {name}(folder, excluded):\n{textwrap.indent(code, '    ')}\n" for name, code in bodies.items()]
     glue.write_text(f"{preamble}\nfrom stet import *\n{''.join(functions)}")
-    command = ["./copy", "--archive", "archive", "day.csv", *options]
-    return subprocess.run(command, capture_output=True, text=True, timeout=60)
+    return program.run("--archive", "archive", "day.csv", *options, path="./copy")
 
 
 def run_with_weights(parts, names="abc", visits=1, visits_used=1):
@@ -53,11 +56,11 @@ def run_with_winters(last_fit, options=("--check",)):
 class FaultyModuleTest(unittest.TestCase):
     def assert_refused(self, result):
         # Before the command's message, the runtime prints a trace for whoever has to mend the module.
-        self.assertEqual((result.returncode, result.stdout, result.stderr.splitlines()[-1]), (3, "", REFUSAL))
+        self.assertEqual((result.code, result.stdout, result.stderr.splitlines()[-1]), (3, "", REFUSAL))
 
     def test_valid_weights_are_applied(self):
         result = run_with_weights([2500, 7500, 0])
-        self.assertEqual((result.returncode, result.stdout.splitlines()[0]), (0, "Estimate: 175.00"))
+        self.assertEqual((result.code, result.stdout.splitlines()[0]), (0, "Estimate: 175.00"))
 
     def test_invalid_weights_are_refused(self):
         most = 2**63 - 1
@@ -78,7 +81,7 @@ class FaultyModuleTest(unittest.TestCase):
         def run_without_b(weights):
             return run_with_module(f"return Fit([{weights}], 1, 1)", options=["--without", "b"])
 
-        self.assertEqual(run_without_b("Weight('a', 10_000), Weight('b', 0, is_excluded=True)").returncode, 0)
+        self.assertEqual(run_without_b("Weight('a', 10_000), Weight('b', 0, is_excluded=True)").code, 0)
         for weights in [
             "Weight('a', 9999), Weight('b', 1, is_excluded=True)",
             "Weight('a', 9999), Weight('b', 1)",
@@ -110,7 +113,7 @@ class FaultyModuleTest(unittest.TestCase):
         ]:
             with self.subTest(fit):
                 self.assert_refused(run_with_winters(fit))
-                self.assertEqual(run_with_winters(fit, options=()).returncode, 0)
+                self.assertEqual(run_with_winters(fit, options=()).code, 0)
 
     def test_a_fit_that_counts_its_own_winters_visits_is_refused(self):
         self.assert_refused(run_with_winters("Fit([Weight('a', 10_000)], 2, 1)"))
@@ -145,7 +148,7 @@ class FaultyModuleTest(unittest.TestCase):
     def test_what_it_prints_stays_out_of_the_report(self):
         answer = "return Fit([Weight('a', 10_000)], 1, 1)"
         result = run_with_module(f"print('Estimate: 999.00', flush=True)\n{answer}")
-        self.assertEqual((result.returncode, result.stdout), (0, run_with_module(answer).stdout))
+        self.assertEqual((result.code, result.stdout), (0, run_with_module(answer).stdout))
 
     def test_an_answer_of_the_wrong_type_is_refused(self):
         for parts in [[2500.5, 7499.5], [2**64 + 10_000], ["10000"], [None]]:
@@ -161,7 +164,7 @@ class FaultyModuleTest(unittest.TestCase):
     def test_a_module_that_crashes_as_it_is_loaded_gives_no_estimate(self):
         # The runtime loads the module before main starts, so this exit code is its own.
         result = run_with_module("return Fit([Weight('a', 10_000)], 1, 1)", preamble="import no_such_module")
-        self.assertEqual((result.returncode, result.stdout), (2, ""))
+        self.assertEqual((result.code, result.stdout), (2, ""))
         self.assertIn("the foreign module src/fitter can't start", result.stderr)
 
 

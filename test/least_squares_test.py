@@ -8,8 +8,8 @@ from pathlib import Path
 sys.dont_write_bytecode = True
 sys.path.insert(0, str(Path(__file__).resolve().parent.parent / "src"))
 
-import fit_model
 from pillow_fit.least_squares import fit, minimize
+from support import fit_model
 
 
 def squared_error(parts, course, pillows):

@@ -2,10 +2,8 @@
 """Compares the built program with the spec's arithmetic, on made-up courses, both exact and as untidy as real ones."""
 import csv
 import datetime
-import os
 import random
 import re
-import subprocess
 import sys
 import tempfile
 import unittest
@@ -15,7 +13,7 @@ from pathlib import Path
 
 sys.dont_write_bytecode = True
 
-import fit_model
+from support import fit_model, program
 
 # Their order by code point isn't the alphabet's, and one needs quotes in CSV.
 NAMES = ["Gin Flat", "Tenaya", "dana", "Agnew, Upper", "Étang"]
@@ -121,9 +119,8 @@ def run(folder, day, *options):
     """Returns the exit code, the cells of each line that was printed, and standard error."""
     cells = {"good": "{},", "bad": "{},bad", "blank": ","}
     rows = [f'"{pillow}",{cells[state].format(written(reading))}\n' for pillow, (state, reading) in day.items()]
-    command = [os.environ["PROGRAM"], "--archive", folder, *options]
-    result = subprocess.run(command, input="pillow,swe,flag\n" + "".join(rows), capture_output=True, encoding="utf-8")
-    return result.returncode, [re.split(" {2,}", line) for line in result.stdout.splitlines() if line], result.stderr
+    result = program.run("--archive", folder, *options, input="pillow,swe,flag\n" + "".join(rows))
+    return result.code, [re.split(" {2,}", line) for line in result.stdout.splitlines() if line], result.stderr
 
 
 def published(estimate, step, used):

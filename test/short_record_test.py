@@ -7,8 +7,8 @@ import unittest
 
 sys.dont_write_bytecode = True
 
-import fit_model
 from model_test import NAMES, good_readings, run, staggered_winters, without_column, write_winters
+from support import fit_model
 
 
 class ShortRecordTest(unittest.TestCase):
