@@ -7,13 +7,13 @@ import sys
 import tempfile
 import unittest
 from collections import Counter
-from fractions import Fraction
 from pathlib import Path
 
 sys.dont_write_bytecode = True
 
-from model_test import NAMES, expected_run, noisy_winters, published, random_day, run, written
-from support import fit_model
+from model_test import NAMES, noisy_winters, random_day, run
+from support.figures import two_decimals
+from support.report_model import expected_checked_run, good_cells, other_winters, pillows_of
 
 
 def random_archive(rng):
@@ -35,85 +35,8 @@ def run_archive(archive, day, *options):
             with open(Path(folder, f"{9999 - date.year}.csv"), "a", encoding="utf-8") as file:
                 if file.tell() == 0:
                     csv.writer(file).writerow(["date", *row])
-                csv.writer(file).writerow([date, *(written(c) if isinstance(c, int) else c for c in row.values())])
+                csv.writer(file).writerow([date, *(two_decimals(c) if isinstance(c, int) else c for c in row.values())])
         return run(folder, day, *options)[:2]
-
-
-def pillows_of(archive):
-    return sorted(set().union(*archive.values()) - {"course"})
-
-
-def good(row):
-    return {column: cell for column, cell in row.items() if isinstance(cell, int)}
-
-
-def other_winters(archive, date):
-    year = date.year if (date.month, date.day) > (9, 30) else date.year - 1
-    start, end = (year, 10, 1), (year + 1, 9, 30)
-    return {other: row for other, row in archive.items() if not start <= other.timetuple()[:3] <= end}
-
-
-def fitted(archive):
-    """Returns the kept pillows' weights, and how many visits they were fitted on."""
-    pillows, complete = fit_model.usable_visits([good(row) for row in archive.values()])
-    best = fit_model.whole_parts(fit_model.best_weights(pillows, complete)) if pillows else {}
-    return dict.fromkeys(pillows, 0) | best, len(complete)
-
-
-def rounded(hundredths):
-    size = int(abs(hundredths) + Fraction(1, 2))
-    return "-" * (hundredths < 0 and size > 0) + written(size)
-
-
-def expected_check(archive, good_today, used_today, step):
-    checked, skipped, errors, courses, above, below = [], [], [], [], 0, 0
-    for date in sorted(archive):
-        visit = good(archive[date])
-        weights, _ = fitted(other_winters(archive, date))
-        used = {pillow: weights[pillow] for pillow in good_today & set(visit) if weights.get(pillow)}
-        if "course" not in visit:
-            skipped.append([str(date), "no course reading"])
-        elif not used_today <= set(visit):
-            skipped.append([str(date), "lacks a pillow used today"])
-        elif not used:
-            skipped.append([str(date), "no estimate from other winters"])
-        else:
-            estimate = (sum(parts * visit[p] for p, parts in fit_model.whole_parts(used).items()) + 5000) // 10_000
-            if step:
-                estimate = published(estimate, step, [visit[pillow] for pillow in used])
-            courses.append(visit["course"])
-            errors.append(estimate - visit["course"])
-            above += visit["course"] > max(map(visit.get, used))
-            below += visit["course"] < min(map(visit.get, used))
-            checked.append([str(date), written(visit["course"]), written(estimate), rounded(errors[-1])])
-
-    lines = [["Visit", "Course", "Estimate", "Error"], *checked] if checked else []
-    lines += [["Not checked", "Reason"], *skipped] if skipped else []
-    lines.append([f"Checked {len(checked):,} of {len(archive):,} visit{'s' * (len(archive) != 1)}."])
-    if checked:
-        misses = [abs(error) for error in errors]
-        percent = f" ({rounded(Fraction(10_000 * sum(misses), sum(courses)))}%)" if sum(courses) else ""
-        bound = min(miss for miss in misses if 10 * sum(other <= miss for other in misses) >= 9 * len(misses))
-        lines += [
-            [f"Mean error: {rounded(Fraction(sum(errors), len(errors)))}"],
-            [f"Mean miss: {rounded(Fraction(sum(misses), len(misses)))}{percent}"],
-            [f"Nine in ten within: {written(bound)}"],
-            [f"Course above every reading used: {above:,}"],
-            [f"Course below every reading used: {below:,}"],
-        ]
-    return lines
-
-
-def expected_checked_run(archive, day, step=None):
-    kept, visits_used = fitted(archive)
-    if not kept:
-        return 2, []
-    weights = dict.fromkeys(pillows_of(archive), 0) | kept
-    code, lines, _ = expected_run(weights, day, visits_used, len(archive), set(weights) - set(kept), step)
-    if code == 0:
-        good_today = {pillow for pillow, (state, _) in day.items() if state == "good"}
-        lines += expected_check(archive, good_today, {pillow for pillow in good_today if weights.get(pillow)}, step)
-    return code, lines
 
 
 class CheckTest(unittest.TestCase):
@@ -162,7 +85,7 @@ class CheckTest(unittest.TestCase):
             for shown, _, estimate, _ in rng.sample(rows, min(3, len(rows))):
                 tried += 1
                 date = datetime.date.fromisoformat(shown)
-                visit = good(archive[date])
+                visit = good_cells(archive[date])
                 then = {p: ("good", visit[p]) for p, (state, _) in day.items() if state == "good" and p in visit}
                 with self.subTest(seed=seed, date=shown):
                     code, lines = run_archive(other_winters(archive, date), then)

@@ -8,27 +8,16 @@ import sys
 import tempfile
 import unittest
 from collections import Counter
-from fractions import Fraction
 from pathlib import Path
 
 sys.dont_write_bytecode = True
 
 from support import fit_model, program
+from support.figures import two_decimals
+from support.report_model import expected_run
 
 # Their order by code point isn't the alphabet's, and one needs quotes in CSV.
 NAMES = ["Gin Flat", "Tenaya", "dana", "Agnew, Upper", "Étang"]
-
-REASONS = {
-    "good": "its fitted weight is zero",
-    "set aside": "too few visits to fit",
-    "bad": "flagged bad",
-    "blank": "missing",
-    "absent": "missing",
-}
-
-
-def written(hundredths):
-    return f"{hundredths // 100}.{hundredths % 100:02}"
 
 
 def random_weights(rng, pillows):
@@ -45,7 +34,7 @@ def write_exact_archive(rng, folder, weights, visits):
         with open(Path(folder, f"{date.year}.csv"), "a") as file:
             if file.tell() == 0:
                 print("date", "course", *weights, sep=",", file=file)
-            print(date, *map(written, [course, *readings]), sep=",", file=file)
+            print(date, *map(two_decimals, [course, *readings]), sep=",", file=file)
 
 
 def noisy_winters(rng, pillows, winters, visits, depth, gaps):
@@ -94,7 +83,7 @@ def write_winters(rng, folder, winters):
             writer = csv.DictWriter(file, header, lineterminator=rng.choice(["\n", "\r\n"]))
             writer.writeheader()
             for week, row in enumerate(rows):
-                cells = {column: written(cell) if isinstance(cell, int) else cell for column, cell in row.items()}
+                cells = {column: two_decimals(cell) if isinstance(cell, int) else cell for column, cell in row.items()}
                 writer.writerow({"date": datetime.date(1930 + at, 1, 1) + datetime.timedelta(weeks=week), **cells})
 
 
@@ -118,42 +107,9 @@ def random_day(rng, pillows):
 def run(folder, day, *options):
     """Returns the exit code, the cells of each line that was printed, and standard error."""
     cells = {"good": "{},", "bad": "{},bad", "blank": ","}
-    rows = [f'"{pillow}",{cells[state].format(written(reading))}\n' for pillow, (state, reading) in day.items()]
+    rows = [f'"{pillow}",{cells[state].format(two_decimals(reading))}\n' for pillow, (state, reading) in day.items()]
     result = program.run("--archive", folder, *options, input="pillow,swe,flag\n" + "".join(rows))
     return result.code, [re.split(" {2,}", line) for line in result.stdout.splitlines() if line], result.stderr
-
-
-def published(estimate, step, used):
-    """Of the figures between the readings used, returns the one that's closest to the nearest multiple of `step`."""
-    below = estimate - estimate % step
-    multiple = min(below + step, below, key=lambda candidate: abs(candidate - estimate))
-    return multiple if min(used) <= multiple <= max(used) else min(used, key=lambda reading: abs(reading - multiple))
-
-
-def expected_run(weights, day, visits_used, visits, set_aside=(), step=None):
-    states = {pillow: day[pillow][0] if pillow in day else "absent" for pillow in sorted(weights)}
-    used = [pillow for pillow, state in states.items() if state == "good" and weights[pillow] > 0]
-    states |= {pillow: "set aside" for pillow in set_aside if states[pillow] == "good"}
-    left_out = [[pillow, REASONS[state]] for pillow, state in states.items() if pillow not in used]
-    left_out += [[pillow, "not in the archive"] for pillow in day if pillow not in weights]
-    left_out_table = [["Left out", "Reason"], *left_out] if left_out else [["No pillow was left out."]]
-    if not used:
-        return 1, left_out_table, "snow-course: there's no estimate, since no pillow that has weight has a good reading\n"
-
-    readings = {pillow: day[pillow][1] for pillow in used}
-    shares = fit_model.whole_parts({pillow: weights[pillow] for pillow in used})
-    estimate = int(sum(Fraction(shares[p], 10_000) * readings[p] for p in used) + Fraction(1, 2))
-    if step:
-        estimate = published(estimate, step, readings.values())
-    lines = [
-        [f"Estimate: {written(estimate)}"],
-        ["Pillow", "Reading", "Weight", "Share"],
-        *([pillow, written(readings[pillow]), str(weights[pillow]), str(shares[pillow])] for pillow in used),
-        *left_out_table,
-        ["Weights and shares are in parts per 10,000."],
-        [f"Fitted on {visits_used:,} of {visits:,} visit{'' if visits == 1 else 's'}."],
-    ]
-    return 0, lines, ""
 
 
 class ExactBlendTest(unittest.TestCase):

@@ -8,8 +8,10 @@ from collections import Counter
 
 sys.dont_write_bytecode = True
 
-from check_test import expected_checked_run, random_archive, run_archive
-from model_test import NAMES, random_day, written
+from check_test import random_archive, run_archive
+from model_test import NAMES, random_day
+from support.figures import two_decimals
+from support.report_model import expected_checked_run
 
 
 def random_case(seed):
@@ -38,7 +40,7 @@ class RoundTest(unittest.TestCase):
             with self.subTest(seed=seed):
                 archive, day, step = random_case(seed)
                 expected = expected_checked_run(archive, day, step)
-                self.assertEqual(run_archive(archive, day, "--check", "--round", written(step)), expected)
+                self.assertEqual(run_archive(archive, day, "--check", "--round", two_decimals(step)), expected)
                 reached.update(estimate % step == 0 for estimate in split_estimates(expected[1])[0])
 
         self.assertTrue(reached[True] > 20 and reached[False] > 20, reached)
@@ -49,7 +51,7 @@ class RoundTest(unittest.TestCase):
             with self.subTest(seed=seed):
                 archive, day, step = random_case(seed)
                 plain_code, plain_lines = run_archive(archive, day, "--check")
-                code, lines = run_archive(archive, day, "--check", "--round", written(step))
+                code, lines = run_archive(archive, day, "--check", "--round", two_decimals(step))
                 (before, plain_rest), (after, rest) = split_estimates(plain_lines), split_estimates(lines)
                 self.assertEqual((code, rest), (plain_code, plain_rest))
                 for plain, estimate in zip(before, after, strict=True):
@@ -65,7 +67,7 @@ class RoundTest(unittest.TestCase):
         for step in [10, most // 2 + 1, most]:
             with self.subTest(step):
                 expected = expected_checked_run(archive, day, step)
-                self.assertEqual(run_archive(archive, day, "--check", "--round", written(step)), expected)
+                self.assertEqual(run_archive(archive, day, "--check", "--round", two_decimals(step)), expected)
 
 
 if __name__ == "__main__":
