@@ -1,42 +1,16 @@
 #!/usr/bin/env python3
 """Runs the built program with --check and --without, and compares it with a model and with its own ordinary runs."""
-import csv
 import datetime
 import random
 import sys
-import tempfile
 import unittest
 from collections import Counter
-from pathlib import Path
 
 sys.dont_write_bytecode = True
 
-from model_test import NAMES, noisy_winters, random_day, run
-from support.figures import two_decimals
-from support.report_model import expected_checked_run, good_cells, other_winters, pillows_of
-
-
-def random_archive(rng):
-    """Returns each visit's cells by date. The visits crowd around the turns of the winter and of the year."""
-    depth, gaps = rng.choice([1, 4, 40, 100_000, 100_000]), rng.choice([0, 0.03, 0.1, 0.2])
-    winters = noisy_winters(rng, rng.sample(NAMES, rng.randint(1, 4)), rng.randint(1, 6), (1, 4), depth, gaps)
-    days = [(1, 1), (4, 1), (9, 30), (10, 1), (12, 31)]
-    return {
-        datetime.date(2020 + at, *day): row
-        for at, (_, rows) in enumerate(winters)
-        for day, row in zip(rng.sample(days, len(rows)), rows)
-    }
-
-
-def run_archive(archive, day, *options):
-    """Puts each calendar year in a file, and names the files so that the latest is read first."""
-    with tempfile.TemporaryDirectory() as folder:
-        for date, row in archive.items():
-            with open(Path(folder, f"{9999 - date.year}.csv"), "a", encoding="utf-8") as file:
-                if file.tell() == 0:
-                    csv.writer(file).writerow(["date", *row])
-                csv.writer(file).writerow([date, *(two_decimals(c) if isinstance(c, int) else c for c in row.values())])
-        return run(folder, day, *options)[:2]
+from support.course import run_course
+from support.made_up import NAMES, random_day, without_column, year_round_archive
+from support.report_model import expected_checked_run, good_cells, good_readings, other_winters, pillows_of
 
 
 class CheckTest(unittest.TestCase):
@@ -46,9 +20,9 @@ class CheckTest(unittest.TestCase):
         for seed in range(100):
             with self.subTest(seed=seed):
                 rng = random.Random(seed)
-                archive, day = random_archive(rng), random_day(rng, NAMES)
+                archive, day = year_round_archive(rng), random_day(rng, NAMES)
                 expected = expected_checked_run(archive, day)
-                self.assertEqual(run_archive(archive, day, "--check"), expected)
+                self.assertEqual(run_course(archive, day, "--check"), expected)
                 reached.update(kind for kind in kinds if kind in str(expected))
 
         self.assertTrue(all(reached[kind] > 1 for kind in kinds), reached)
@@ -59,13 +33,13 @@ class CheckTest(unittest.TestCase):
         for course, reading in [(0, most), (1, most), (most, 0)]:
             with self.subTest(course):
                 archive, day = {date: {"course": course, "a": reading} for date in dates}, {"a": ("good", 1)}
-                self.assertEqual(run_archive(archive, day, "--check"), expected_checked_run(archive, day))
+                self.assertEqual(run_course(archive, day, "--check"), expected_checked_run(archive, day))
 
     def test_large_counts_have_commas(self):
         dates = [datetime.date(2000, 1, 1) + datetime.timedelta(days=at) for at in range(2400)]
         archive = {date: {"course": 2 * (at % 2), "a": 1} for at, date in enumerate(dates)}
         self.assertEqual(
-            [line[0] for line in run_archive(archive, {"a": ("good", 1)}, "--check")[1][-6:]],
+            [line[0] for line in run_course(archive, {"a": ("good", 1)}, "--check").lines[-6:]],
             [
                 "Checked 2,400 of 2,400 visits.",
                 "Mean error: 0.00",
@@ -80,15 +54,16 @@ class CheckTest(unittest.TestCase):
         tried = 0
         for seed in range(100, 130):
             rng = random.Random(seed)
-            archive, day = random_archive(rng), random_day(rng, NAMES)
-            rows = [line for line in run_archive(archive, day, "--check")[1] if line[0][0] == "2" and len(line) == 4]
+            archive, day = year_round_archive(rng), random_day(rng, NAMES)
+            report = run_course(archive, day, "--check")
+            rows = [line for line in report.lines if line[0][0].isdigit() and len(line) == 4]
             for shown, _, estimate, _ in rng.sample(rows, min(3, len(rows))):
                 tried += 1
                 date = datetime.date.fromisoformat(shown)
                 visit = good_cells(archive[date])
-                then = {p: ("good", visit[p]) for p, (state, _) in day.items() if state == "good" and p in visit}
+                then = {pillow: ("good", visit[pillow]) for pillow in good_readings(day) if pillow in visit}
                 with self.subTest(seed=seed, date=shown):
-                    code, lines = run_archive(other_winters(archive, date), then)
+                    code, lines, _ = run_course(other_winters(archive, date), then)
                     self.assertEqual((code, lines[0]), (0, [f"Estimate: {estimate}"]))
 
         self.assertGreater(tried, 30)
@@ -102,15 +77,15 @@ class WithoutTest(unittest.TestCase):
         checked = 0
         for seed in range(130, 180):
             rng = random.Random(seed)
-            archive, day = random_archive(rng), random_day(rng, NAMES)
+            archive, day = year_round_archive(rng), random_day(rng, NAMES)
             for pillow in rng.sample(pillows_of(archive), min(1, len(pillows_of(archive)))):
-                dropped = {date: {c: row[c] for c in row if c != pillow} for date, row in archive.items()}
+                dropped = without_column(archive, pillow)
                 for row in archive.values():
                     if pillow in row and rng.random() < 0.2:
                         row[pillow] = rng.choice(["icy, late", "-99.9", 'a "new" tube'])
                 with self.subTest(seed=seed, pillow=pillow):
-                    code, lines = run_archive(archive, day, "--without", pillow, "--check")
-                    plain_code, plain_lines = run_archive(dropped, day, "--check")
+                    code, lines, _ = run_course(archive, day, "--without", pillow, "--check")
+                    plain_code, plain_lines, _ = run_course(dropped, day, "--check")
                     self.assertEqual((code, apart_from(pillow, lines)), (plain_code, apart_from(pillow, plain_lines)))
                     if code != 2:
                         self.assertEqual([line for line in lines if line[0] == pillow], [[pillow, "excluded"]])

@@ -8,15 +8,16 @@ from collections import Counter
 
 sys.dont_write_bytecode = True
 
-from check_test import random_archive, run_archive
-from model_test import NAMES, random_day
+from support.course import run_course
 from support.figures import two_decimals
+from support.made_up import NAMES, random_day, year_round_archive
 from support.report_model import expected_checked_run
 
 
 def random_case(seed):
     rng = random.Random(seed)
-    return random_archive(rng), random_day(rng, NAMES), rng.choice([2, 5, 10, 50, 100, 500, rng.randrange(1, 20_000)])
+    archive, day = year_round_archive(rng), random_day(rng, NAMES)
+    return archive, day, rng.choice([2, 5, 10, 50, 100, 500, rng.randrange(1, 20_000)])
 
 
 def split_estimates(lines):
@@ -40,7 +41,7 @@ class RoundTest(unittest.TestCase):
             with self.subTest(seed=seed):
                 archive, day, step = random_case(seed)
                 expected = expected_checked_run(archive, day, step)
-                self.assertEqual(run_archive(archive, day, "--check", "--round", two_decimals(step)), expected)
+                self.assertEqual(run_course(archive, day, "--check", "--round", two_decimals(step)), expected)
                 reached.update(estimate % step == 0 for estimate in split_estimates(expected[1])[0])
 
         self.assertTrue(reached[True] > 20 and reached[False] > 20, reached)
@@ -50,8 +51,8 @@ class RoundTest(unittest.TestCase):
         for seed in range(60, 90):
             with self.subTest(seed=seed):
                 archive, day, step = random_case(seed)
-                plain_code, plain_lines = run_archive(archive, day, "--check")
-                code, lines = run_archive(archive, day, "--check", "--round", two_decimals(step))
+                plain_code, plain_lines, _ = run_course(archive, day, "--check")
+                code, lines, _ = run_course(archive, day, "--check", "--round", two_decimals(step))
                 (before, plain_rest), (after, rest) = split_estimates(plain_lines), split_estimates(lines)
                 self.assertEqual((code, rest), (plain_code, plain_rest))
                 for plain, estimate in zip(before, after, strict=True):
@@ -67,7 +68,7 @@ class RoundTest(unittest.TestCase):
         for step in [10, most // 2 + 1, most]:
             with self.subTest(step):
                 expected = expected_checked_run(archive, day, step)
-                self.assertEqual(run_archive(archive, day, "--check", "--round", two_decimals(step)), expected)
+                self.assertEqual(run_course(archive, day, "--check", "--round", two_decimals(step)), expected)
 
 
 if __name__ == "__main__":

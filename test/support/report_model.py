@@ -1,6 +1,6 @@
 """A slow, plain model of the report, written from README.md and NOTES.md. It shares no code with the program.
 
-A report is a list of lines, and a line is a list of cells.
+An archive and a day are as in made_up.py. A report is a list of lines, and a line is a list of cells.
 """
 from fractions import Fraction
 
@@ -8,6 +8,7 @@ from . import fit_model
 from .figures import two_decimals
 
 NO_ESTIMATE = "snow-course: there's no estimate, since no pillow that has weight has a good reading\n"
+NO_PAIRS = "snow-course: archive: no .csv file has a visit with good readings of the course and a pillow\n"
 
 REASONS = {
     "good": "its fitted weight is zero",
@@ -128,13 +129,13 @@ def expected_check(archive, good_today, used_today, step):
 
 
 def expected_checked_run(archive, day, step=None):
-    """Returns the exit code and the report of a run with --check."""
+    """Returns the exit code, the report and standard error of a run with --check."""
     kept, visits_used = fitted(archive)
     if not kept:
-        return 2, []
+        return 2, [], NO_PAIRS
     weights = dict.fromkeys(pillows_of(archive), 0) | kept
-    code, lines, _ = expected_run(weights, day, visits_used, len(archive), set(weights) - set(kept), step)
+    code, lines, stderr = expected_run(weights, day, visits_used, len(archive), set(weights) - set(kept), step)
     if code == 0:
         readings = good_readings(day)
         lines += expected_check(archive, set(readings), set(shares_of(weights, readings)), step)
-    return code, lines
+    return code, lines, stderr
