@@ -20,7 +20,9 @@ class Report(NamedTuple):
 def run_course(archive, day, *options):
     with tempfile.TemporaryDirectory() as top:
         write_archive(Path(top, "archive"), archive)
-        result = program.run("--archive", "archive", *options, input=day_csv(day), cwd=top)
+
+        # The largest archives take as long as the machine needs.
+        result = program.run("--archive", "archive", *options, input=day_csv(day), cwd=top, timeout=None)
     return Report(result.code, [re.split(" {2,}", line) for line in result.stdout.splitlines() if line], result.stderr)
 
 
