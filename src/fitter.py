@@ -2,7 +2,7 @@
 import functools
 from decimal import Decimal
 
-from pillow_fit import archive, least_squares
+from pillow_fit import archive, least_squares, selection
 from stet import BadArchive, Fit, Visit, Weight, Winter
 
 
@@ -19,7 +19,7 @@ def fit_winters(folder: str, excluded: list[str]) -> list[Winter]:
     excluded = frozenset(excluded)
     return [
         Winter([to_stet(visit) for visit in held_out], fit_visits(others, excluded))
-        for held_out, others in archive.hold_out_winters(read(folder, excluded))
+        for held_out, others in selection.hold_out_winters(read(folder, excluded))
     ]
 
 
@@ -34,7 +34,7 @@ def read(folder, excluded):
 
 def fit_visits(visits, excluded):
     """Returns None if no pillow has a record."""
-    pillows, complete = archive.choose_pillows(visits)
+    pillows, complete = selection.choose_pillows(visits)
     if not pillows:
         return None
 

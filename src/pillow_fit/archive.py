@@ -4,10 +4,9 @@ import datetime
 import os
 import re
 import stat
-from collections import Counter
 from dataclasses import dataclass
 from decimal import Decimal
-from itertools import groupby, tee
+from itertools import tee
 from pathlib import Path
 
 # A note may be longer than the csv module allows by default. This is the most that it takes on every system.
@@ -17,9 +16,6 @@ csv.field_size_limit(2**31 - 1)
 NUMBER = re.compile(r"[+-]?([0-9]+(\.[0-9]*)?|\.[0-9]+)([eE][+-]?[0-9]{1,3})?")
 HUNDREDTH = Decimal("0.01")
 MAX_READING = (2**63 - 1) * HUNDREDTH
-
-# A pillow that leaves this many visits to fit on is kept, however long the others' records are.
-ENOUGH_VISITS = 10
 
 # Unicode's White_Space, which is what's trimmed from a day's cells. A name has to come out the same in both.
 SPACES = " \t\n\v\f\r\x85\xa0\u1680\u2028\u2029\u202f\u205f\u3000" + "".join(map(chr, range(0x2000, 0x200B)))
@@ -71,29 +67,6 @@ def read_files(folder, is_excluded):
         if name.lower().endswith(".csv") and not name.startswith(".") and not is_subfolder:
             add_file(visits, folder, name, is_excluded)
     return list(visits.values())
-
-
-def choose_pillows(visits):
-    """Returns the pillows to fit, sorted, and the visits that have them all. The others are set aside."""
-    measured = [visit for visit in visits if visit.course is not None]
-    records = Counter(pillow for visit in measured for pillow, reading in visit.pillows.items() if reading is not None)
-    if not records:
-        return [], []
-
-    longest = max(records.values())
-    kept, complete = [], measured
-    for pillow in sorted(records, key=lambda pillow: (-records[pillow], pillow)):
-        remaining = [visit for visit in complete if visit.pillows.get(pillow) is not None]
-        if len(remaining) >= ENOUGH_VISITS or 2 * len(remaining) >= longest:
-            kept.append(pillow)
-            complete = remaining
-    return sorted(kept), complete
-
-
-def hold_out_winters(visits):
-    """Yields each winter's visits, in order of date, with the visits of all the other winters."""
-    for winter, held_out in groupby(sorted(visits, key=lambda visit: visit.date), lambda visit: visit.winter):
-        yield list(held_out), [visit for visit in visits if visit.winter != winter]
 
 
 def add_file(visits, folder, name, is_excluded):
