@@ -197,6 +197,34 @@ class ArchiveTest(unittest.TestCase):
         message = 'there\'s no pillow named "Notes" or "unvisited" to exclude'
         self.assert_refused(files, message, {"a", "Notes", "unvisited"})
 
+    def test_the_first_fault_is_reported_but_with_names_to_exclude_the_pillows_cells_come_last(self):
+        number = "must be a number from 0 up with at most two decimals, bad or blank"
+        start = b"date,a,course,notes\n2025-01-01,1,1,\n"
+        early = {
+            b"2025-02-01,deep,1,\n": f"x.csv: line 3: a {number}",
+            b",1,,\n": "x.csv: line 3: the date must be a real one, written as 2026-02-01",
+        }
+        late = {
+            b"2025-03-01,1\n": "line 2: expected 3 cells, but found 2",
+            b"2025-03-32,1,1\n": "line 2: the date must be a real one, written as 2026-02-01",
+            b"2025-01-01,1,1\n": "line 2: the visit of 2025-01-01 is in the archive twice",
+            b"2025-03-01,x,1\n": f"line 2: course {number}",
+            b"\xff": "it isn't UTF-8",
+        }
+        for (first, first_message), (second, second_message) in itertools.product(early.items(), late.items()):
+            with self.subTest(first=first, second=second):
+                files = {"x.csv": start + first, "y.csv": HEADER + second}
+                self.assert_refused(files, first_message)
+                self.assert_refused(files, f"y.csv: {second_message}", {"notes"})
+                self.assert_refused(files, f"y.csv: {second_message}", {"Notes"})
+                self.assert_refused({"x.csv": start + first}, 'there\'s no pillow named "Notes" to exclude', {"Notes"})
+                self.assert_refused({"x.csv": start + first}, first_message, {"notes"})
+
+        # That holds within a row too.
+        files = {"x.csv": start + b"2025-02-01,deep,deep,\n"}
+        self.assert_refused(files, f"x.csv: line 3: a {number}")
+        self.assert_refused(files, f"x.csv: line 3: course {number}", {"notes"})
+
     def test_a_name_that_is_not_utf8_can_be_reported(self):
         message = "\ufffd.csv: line 1: the header needs the columns date and course"
         self.assert_refused({os.fsdecode(b"\xff.csv"): b"a\n"}, message)
