@@ -42,11 +42,10 @@ def fit_visits(visits, excluded):
     columns = [[visit.pillows[pillow] for visit in complete] for pillow in pillows]
     parts = dict(zip(pillows, least_squares.fit(course, columns), strict=True))
 
-    named = archive.named_pillows(visits) | excluded  # Only the winter that's held out may have had one.
-    set_aside = named - excluded - set(pillows)
+    set_aside = archive.named_pillows(visits) - set(pillows)
     weights = [
         Weight(pillow, parts.get(pillow, 0), is_set_aside=pillow in set_aside, is_excluded=pillow in excluded)
-        for pillow in sorted(named)
+        for pillow in sorted({*pillows, *set_aside, *excluded})
     ]
     return Fit(weights, len(visits), len(complete))
 

@@ -8,6 +8,7 @@ import sys
 import tempfile
 import unittest
 from pathlib import Path
+from unittest import mock
 
 sys.dont_write_bytecode = True
 sys.path.insert(0, str(Path(__file__).resolve().parent.parent / "src"))
@@ -67,7 +68,7 @@ class ArchiveTest(unittest.TestCase):
             start = f"date,b,c,course\n2025-02-01,{earlier},"
             with self.subTest(earlier=earlier, cell=cell):
                 visits = read({"x.csv": f"{start}{cell},1\n".encode()}, {"b", "c"})
-                self.assertEqual(visits, [Visit(FEBRUARY, 100, {"b": None, "c": None})])
+                self.assertEqual(visits, [Visit(FEBRUARY, 100, {})])
                 if "," not in cell:
                     self.assert_refused({"x.csv": f"{start} {cell},1\n".encode()}, message, {"b", "c"})
 
@@ -181,11 +182,11 @@ class ArchiveTest(unittest.TestCase):
             with self.subTest(count):
                 self.assert_refused(files, "x.csv: line 3: a cell holds a line break", {"notes"})
 
-    def test_an_excluded_column_has_no_readings_and_makes_no_row_a_visit(self):
+    def test_an_excluded_column_is_no_part_of_a_visit_and_makes_no_row_a_visit(self):
         contents = b'date,notes,course,a\n2025-02-01,"icy, late",1,2\n,new tube,,\n2025-03-01,7,3,4\n'
         self.assertEqual(
             read({"x.csv": contents}, {"notes"}),
-            [Visit(FEBRUARY, 100, {"notes": None, "a": 200}), Visit(MARCH, 300, {"notes": None, "a": 400})],
+            [Visit(FEBRUARY, 100, {"a": 200}), Visit(MARCH, 300, {"a": 400})],
         )
 
     def test_an_excluded_column_still_needs_its_cell(self):
@@ -224,6 +225,11 @@ class ArchiveTest(unittest.TestCase):
         files = {"x.csv": start + b"2025-02-01,deep,deep,\n"}
         self.assert_refused(files, f"x.csv: line 3: a {number}")
         self.assert_refused(files, f"x.csv: line 3: course {number}", {"notes"})
+
+    def test_each_file_is_opened_once_even_with_names_to_exclude(self):
+        with mock.patch("builtins.open", wraps=open) as opening:
+            read({"x.csv": HEADER + b"2025-02-01,1,1\n", "y.csv": HEADER}, {"a"})
+        self.assertEqual([Path(call.args[0]).name for call in opening.call_args_list], ["x.csv", "y.csv"])
 
     def test_a_name_that_is_not_utf8_can_be_reported(self):
         message = "\ufffd.csv: line 1: the header needs the columns date and course"
