@@ -17,7 +17,7 @@ pub data Winter { visits: List<Visit>, fit_of_others: Fit? }
 // The archive can't be read, or has too little in it.
 pub data BadArchive { message: Text }
 
-// The module's answer was refused, or it gave none.
+// The module's answer was refused, or it gave none, as when it crashes.
 pub data NoValidWeights {}
 
 fn is_acceptable(answer: Fit, excluded: [Text]) -> Bool {
@@ -52,6 +52,14 @@ pub port Fitter {
     guarded claim if result is :ok(winters) { are_acceptable(winters, excluded) }
 }
 
+// Makes one call of the port. Each operation's reply has a type of its own, so `call` has to take
+// the answer out of it, or return none if it has none.
+fn ask<T: Copy + Owned>(call: concurrent fn() -> T? fails BadArchive) -> T {
+  // An answer that breaks the guarded claim is a panic, and so is a crash in Python.
+  answer = tasks.isolated(call) catch tasks.StopReport(_) { none }
+  answer else fail NoValidWeights {}
+}
+
 pub fn fit(archive: grants.Readable, excluded: [Text]) -> Fit {
   // Whatever the module does, no other weights get past this function.
   claim if succeeds {
@@ -75,14 +83,11 @@ pub fn fit(archive: grants.Readable, excluded: [Text]) -> Fit {
     any Fitter.fit(_, _) returned :ok(answer) { result == answer }
   }
 
-  // An answer that breaks the guarded claim is a panic, and so is a crash in Python.
-  reply = tasks.isolated(() => Fitter.fit(archive, excluded)) catch _ { fail NoValidWeights {} }
-  match reply {
-    :ok(answer) => answer
+  ask(() => match Fitter.fit(archive, excluded) {
+    :ok(answer) => some(answer)
     :failed(problem) => fail problem
-    :malformed => fail NoValidWeights {}
-    :timed_out | :canceled => fail NoAnswer {}
-  }
+    else => none
+  })
 }
 
 // Returns all of the archive's winters, earliest first.
@@ -100,14 +105,9 @@ pub fn fit_winters(archive: grants.Readable, excluded: [Text]) -> List<Winter> {
     any Fitter.fit_winters(_, _) returned :ok(winters) { identical(result, winters) }
   }
 
-  reply = tasks.isolated(() => Fitter.fit_winters(archive, excluded)) catch _ {
-    fail NoValidWeights {}
-  }
-
-  match reply {
-    :ok(winters) => winters
+  ask(() => match Fitter.fit_winters(archive, excluded) {
+    :ok(winters) => some(winters)
     :failed(problem) => fail problem
-    :malformed => fail NoValidWeights {}
-    :timed_out | :canceled => fail NoAnswer {}
-  }
+    else => none
+  })
 }

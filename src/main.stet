@@ -7,7 +7,7 @@ import io
 import system
 import ./check
 import ./estimate { estimate }
-import ./fitter { Fit, Winter }
+import ./fitter { BadArchive, NoValidWeights }
 import ./left_out
 import ./names
 import ./readings { Day }
@@ -85,31 +85,18 @@ fn read_day(file: cli.File?) -> Day {
   readings.parse(text) catch e { fail Failure { cause: :bad_input, message: "{name}: {e}" } }
 }
 
-fn bad_archive(options: Options, problem: fitter.BadArchive) -> Failure {
-  Failure { cause: :bad_input, message: "{options.archive.text()}: {problem.message}" }
-}
-
-fn no_valid_fit() -> Failure {
-  Failure {
-    cause: :no_weights,
-    message: "the Python module didn't give a valid fit, with one weight for each pillow, none negative, a total of 10,000 and a possible count of visits",
-  }
-}
-
-fn fit_weights(options: Options) -> Fit {
-  fitter.fit(grants.readable(options.archive.path()), options.excluded()) catch e {
+// Makes a call of the fitter, and words its failure for the user.
+fn ask_fitter<T: Owned>(options: Options, call: fn() -> T fails BadArchive | NoValidWeights) -> T {
+  call() catch e {
     fail match e {
-      fitter.BadArchive(problem) => bad_archive(options, problem)
-      fitter.NoValidWeights(_) | NoAnswer(_) => no_valid_fit()
-    }
-  }
-}
-
-fn fit_winters(options: Options) -> List<Winter> {
-  fitter.fit_winters(grants.readable(options.archive.path()), options.excluded()) catch e {
-    fail match e {
-      fitter.BadArchive(problem) => bad_archive(options, problem)
-      fitter.NoValidWeights(_) | NoAnswer(_) => no_valid_fit()
+      BadArchive(problem) => Failure {
+        cause: :bad_input,
+        message: "{options.archive.text()}: {problem.message}",
+      }
+      NoValidWeights(_) => Failure {
+        cause: :no_weights,
+        message: "the Python module didn't give a valid fit, with one weight for each pillow, none negative, a total of 10,000 and a possible count of visits",
+      }
     }
   }
 }
@@ -213,7 +200,8 @@ fn run(options: Options) {
   }
 
   day = read_day(options.day)
-  fit = fit_weights(options)
+  archive = options.archive.path()
+  fit = ask_fitter(options, () => fitter.fit(grants.readable(archive), options.excluded()))
   if names.find_alike(fit.weights, day) is some(pair) {
     fail Failure { cause: :bad_input, message: "{pair}" }
   }
@@ -233,7 +221,8 @@ fn run(options: Options) {
     return
   }
 
-  winters = fit_winters(options)
+  winters =
+    ask_fitter(options, () => fitter.fit_winters(grants.readable(archive), options.excluded()))
   outcomes = check.try_visits(winters, day, found, options.round)
   print(report.text_with_check(rounded, unused, fit, outcomes))
 }
