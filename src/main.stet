@@ -1,56 +1,17 @@
-// snow-course --archive FOLDER [--check] [--round STEP] [--without NAME]... [READINGS]
-//
 // Estimates a snow course's water equivalent from one day's readings of the pillows near it.
 import cli
 import grants
 import io
 import system
 import ./check
+import ./command_line { Options }
 import ./estimate { estimate }
 import ./fitter { BadArchive, NoValidWeights }
 import ./left_out
 import ./names
 import ./readings { Day }
 import ./report
-import ./rounding { Step }
-
-// Estimates a snow course's water equivalent from nearby pillows.
-data Options {
-  archive: cli.File,           // the course's past paired readings, as CSV files
-  check: Bool,                 // also try today's pillows on past visits
-  round: Step = 0.01,          // round estimates to a multiple of STEP, within the readings used
-  without: List<cli.AnyText>,  // exclude this pillow of the archive
-  day: cli.File?,              // one day's CSV of pillow, swe and flag (default: standard input)
-}
-
-// The archive has to stay an option. If it were an operand, Python would be granted the readings
-// too.
-Options is cli.Cli {
-  archive as "--archive FOLDER",
-  round as "--round STEP",
-  without as "--without NAME",
-  day as "READINGS"
-}
-
-fn Options.excluded(self) -> List<Text> { @without.map(name => name.text()) }
-
-// cli.read keeps the last of a repeated option, and can't refuse repeats of just one. A List of
-// folders wouldn't do, since what Python is granted has to come straight from an option.
-fn count_archives() -> Size {
-  var count: Size = 0, is_value = false
-  for argument in Env.args() {
-    if is_value {
-      is_value = false
-      continue
-    }
-
-    if argument == "--" { break }
-    if argument == "--archive" or argument.starts_with("--archive=") { count += 1 }
-    is_value = argument == "--archive" or argument == "--round" or argument == "--without"
-  }
-
-  count
-}
+import ./rounding
 
 table Cause        | exit_code: u8 {
   no_usable_pillow | 1
@@ -232,15 +193,10 @@ fn Failure.report(self) -> u8 {
 }
 
 fn main() -> u8 {
-  // If the library printed the help, it would choose the exit code for lost output.
-  options = cli.read<Options>("snow-course", prints_help: false) catch e {
+  options = command_line.read() catch e {
     if e.reason is not :help { return cli.report(e) }
     print(e.help.map(line => "{line}\n").join("")) catch failure { return failure.report() }
     return 0
-  }
-
-  if count_archives() > 1 {
-    return cli.report(cli.invalid("snow-course", "--archive can only be given once"))
   }
 
   run(options) catch failure { return failure.report() }

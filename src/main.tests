@@ -1033,3 +1033,19 @@ test "a day's stray quote is blamed on its own row, even the first" with scenari
     )
   })
 }
+
+test "options_with_values has just the options that the help shows with a value" with scenarios {
+  with_tool(() => {
+    var shown = List<Text>()
+    for line in run_command("--help").stdout.lines() {
+      // An option's line begins as "-o, --out FILE" does, and two spaces end that column.
+      (usage, _) = line.trim().cut_text("  ")
+      words = usage.words().list()
+      if usage.starts_with("-") and not words[words.size - 1].starts_with("-") {
+        for name in words[..words.size - 1] { shown.push(name.trim_suffix(",")) }
+      }
+    }
+
+    expect shown == command_line.options_with_values
+  })
+}
