@@ -41,12 +41,12 @@ fn outcome_of(
   visit: Visit,
   fit_of_others: Fit?,
   today: Day,
-  found_today: Estimate,
+  used_today: [Text],
   step: Step,
 ) -> Outcome {
   proved require if fit_of_others is some(fit) { are_valid(fit.weights) }
 
-  spec has_todays_pillows = found_today.shares.all(share => visit.readings.has(share.pillow))
+  spec has_todays_pillows = used_today.all(pillow => visit.readings.has(pillow))
   spec can_estimate = fit_of_others is some(fit)
     and fit.weights.any(
       weight => weight.parts > 0
@@ -90,7 +90,7 @@ fn outcome_of(
 
   date = visit.date
   course = visit.course else return :not_checked(NotChecked { date, reason: :no_course })
-  if found_today.shares.any(share => not visit.readings.has(share.pillow)) {
+  if used_today.any(pillow => not visit.readings.has(pillow)) {
     return :not_checked(NotChecked { date, reason: :lacks_pillow })
   }
 
@@ -102,13 +102,9 @@ fn outcome_of(
   :not_checked(NotChecked { date, reason: :no_estimate })
 }
 
-// Returns an outcome for each visit, in the same order.
-pub fn try_visits(
-  winters: [Winter],
-  today: Day,
-  found_today: Estimate,
-  step: Step,
-) -> List<Outcome> {
+// Returns an outcome for each visit, in the same order. `used_today` names the pillows that have a
+// share in today's estimate.
+pub fn try_visits(winters: [Winter], today: Day, used_today: [Text], step: Step) -> List<Outcome> {
   proved require fitter.have_valid_weights(winters)
 
   // Each visit is tried, with the fit that came with its own winter.
@@ -118,7 +114,7 @@ pub fn try_visits(
       result.any(
         outcome => identical(
           outcome,
-          outcome_of(visit, winter.fit_of_others, today, found_today, step),
+          outcome_of(visit, winter.fit_of_others, today, used_today, step),
         )
       )
     }
@@ -126,7 +122,7 @@ pub fn try_visits(
 
   winters.flat_map(
     winter => winter.visits.map(
-      visit => outcome_of(visit, winter.fit_of_others, today, found_today, step)
+      visit => outcome_of(visit, winter.fit_of_others, today, used_today, step)
     )
   )
 }

@@ -26,8 +26,7 @@ fn tried(
 ) -> Text {
   var today: Day = Map.of_pairs([("a", :good(1)), ("b", :good(2))])
   if c_today is some(reading) { today["c"] = reading }
-  found = estimate(fit_of(10_000, 0, 0).weights, today) else panic("a has a good reading")
-  match try_visits([Winter { visits: [visit], fit_of_others }], today, found, step)[0] {
+  match try_visits([Winter { visits: [visit], fit_of_others }], today, ["a"], step)[0] {
     :checked(checked) => "{checked.found.swe}"
     :not_checked(skipped) => skipped.reason.text
   }

@@ -144,7 +144,7 @@ fn run(options: Options) {
             rounding.to_step(found, options.round),
             left_out.list(fit.weights, day),
             fit,
-            check.try_visits(winters, day, found, options.round),
+            check.try_visits(winters, day, found.shares.map(share => share.pillow), options.round),
           )
       }
     }
@@ -168,7 +168,7 @@ fn run(options: Options) {
   }
 
   unused = left_out.list(fit.weights, day)
-  found = estimate(fit.weights, day) else {
+  found = estimate(fit.weights, day).map(exact => rounding.to_step(exact, options.round)) else {
     print(report.left_out_table(unused))
     fail Failure {
       cause: :no_usable_pillow,
@@ -176,16 +176,16 @@ fn run(options: Options) {
     }
   }
 
-  rounded = rounding.to_step(found, options.round)
   if not options.check {
-    print(report.text(rounded, unused, fit))
+    print(report.text(found, unused, fit))
     return
   }
 
   winters =
     ask_fitter(options, () => fitter.fit_winters(grants.readable(archive), options.excluded()))
-  outcomes = check.try_visits(winters, day, found, options.round)
-  print(report.text_with_check(rounded, unused, fit, outcomes))
+  used_today = found.shares.map(share => share.pillow)
+  outcomes = check.try_visits(winters, day, used_today, options.round)
+  print(report.text_with_check(found, unused, fit, outcomes))
 }
 
 fn Failure.report(self) -> u8 {
