@@ -68,17 +68,25 @@ fn print(text: Str) {
   }
 }
 
+// True if the run's day and fit have a name that's alike to one of the archive's.
+spec fn are_names_alike() -> Bool {
+  any readings.parse(_) returned day {
+    any fitter.fit(_, _) returned fit { not names.none_are_alike(fit.weights, day) }
+  }
+}
+
+// True if the run's day was refused, one of its fits failed or two names are alike.
+spec fn is_input_unusable() -> Bool {
+  read_day failed _ or fitter.fit failed _ or fitter.fit_winters failed _ or are_names_alike()
+}
+
 fn run(options: Options) {
   // Nothing is printed until the day has been read and the fit accepted.
   claim before io.write_stdout(_) { readings.parse returned _ and fitter.fit returned _ }
   claim never uses Console except [io.write_stdout]
 
   // Nor is anything printed if a name is alike to one of the archive's.
-  claim before io.write_stdout(_) {
-    any readings.parse(_) returned day {
-      any fitter.fit(_, _) returned fit { names.none_are_alike(fit.weights, day) }
-    }
-  }
+  claim before io.write_stdout(_) { not are_names_alike() }
 
   // The day is read from where the user said.
   claim before read_day(file) { identical(file, options.day) }
@@ -96,28 +104,13 @@ fn run(options: Options) {
 
   claim if fitter.fit_winters failed _ { fails and io.write_stdout never called }
 
-  // Input is blamed only if the day was refused, a fit failed or two names are alike.
-  claim if fails Failure { cause: :bad_input | :no_weights, .. } {
-    read_day failed _
-      or fitter.fit failed _
-      or fitter.fit_winters failed _
-      or any readings.parse(_) returned day {
-        any fitter.fit(_, _) returned fit { not names.none_are_alike(fit.weights, day) }
-      }
-  }
-
-  // Output is blamed only if it couldn't be written.
+  // Input is blamed only if it's unusable, and output only if it couldn't be written.
+  claim if fails Failure { cause: :bad_input | :no_weights, .. } { is_input_unusable() }
   claim if fails Failure { cause: :output_lost, .. } { io.write_stdout failed _ }
 
   // Nothing else makes it fail, apart from there being no estimate.
   claim if fails and not (fails Failure { cause: :no_usable_pillow, .. }) {
-    read_day failed _
-      or fitter.fit failed _
-      or fitter.fit_winters failed _
-      or io.write_stdout failed _
-      or any readings.parse(_) returned day {
-        any fitter.fit(_, _) returned fit { not names.none_are_alike(fit.weights, day) }
-      }
+    is_input_unusable() or io.write_stdout failed _
   }
 
   // The report is made from that day and that fit, with the estimate rounded to the user's step.
