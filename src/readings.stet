@@ -88,8 +88,10 @@ spec fn is_valid_row(header: [Text], row: [Text]) -> Bool {
     and is_understood(cell(header, row, "swe"), cell(header, row, "flag"))
 }
 
-// In these four, the first row is the header.
-spec fn is_valid_table(rows: [List<Text>]) -> Bool {
+// Rows that aren't blank, of which the first is the header.
+type FilledRows = [List<Text>]
+
+spec fn is_valid_table(rows: FilledRows) -> Bool {
   rows.size == 0
     or is_valid_header(rows[0]) and every at in 1..rows.size {
       is_valid_row(rows[0], rows[at]) and every earlier in 1..at {
@@ -98,14 +100,14 @@ spec fn is_valid_table(rows: [List<Text>]) -> Bool {
     }
 }
 
-spec fn has_each_rows_reading(day: Day, rows: [List<Text>]) -> Bool {
+spec fn has_each_rows_reading(day: Day, rows: FilledRows) -> Bool {
   every at in 1..rows.size {
     day.get(cell(rows[0], rows[at], "pillow")) is some(reading)
       and means(cell(rows[0], rows[at], "swe"), cell(rows[0], rows[at], "flag"), reading)
   }
 }
 
-spec fn has_each_flagged_pillow_as_bad(day: Day, rows: [List<Text>]) -> Bool {
+spec fn has_each_flagged_pillow_as_bad(day: Day, rows: FilledRows) -> Bool {
   every at in 1..rows.size {
     if cell(rows[0], rows[at], "flag") == "bad" {
       day.get(cell(rows[0], rows[at], "pillow")) is some(:bad)
@@ -113,7 +115,7 @@ spec fn has_each_flagged_pillow_as_bad(day: Day, rows: [List<Text>]) -> Bool {
   }
 }
 
-spec fn has_no_other_pillow(day: Day, rows: [List<Text>]) -> Bool {
+spec fn has_no_other_pillow(day: Day, rows: FilledRows) -> Bool {
   every pillow, _ in day {
     any at in 1..rows.size { cell(rows[0], rows[at], "pillow") == pillow }
   }
@@ -167,28 +169,45 @@ fn is_filled(row: [Text]) -> Bool { row.any(cell => not cell.is_blank()) }
 // To CSV, ditto marks on two lines are the quotes of one cell, which swallows the second line.
 fn has_line_break(row: [Text]) -> Bool { row.any(cell => cell.has('\n') or cell.has('\r')) }
 
-// Reads the text again, to find the line on which the filled row at this position starts.
-fn invalid_row(text: Str, at: Size, problem: Problem) -> InvalidRow {
-  var reader = csv.reader(text, ','), seen = 0
-  while seen <= at and reader.next() {
-    if is_filled(reader.row) { seen += 1 }
+// A row that's to blame: the line on which it begins, and whether it could be read at all.
+data Blamed { line: Size, is_csv: Bool }
+
+// Finds the first row that's at fault or isn't CSV. The text has to have one. It's read again for
+// this, since csv.rows doesn't say where its rows begin.
+fn blame(text: Str, is_at_fault: fn([Text]) -> Bool) -> Blamed {
+  var reader = csv.reader(text, ',')
+  while reader.next() catch _ { return Blamed { line: reader.line, is_csv: false } } {
+    if is_at_fault(reader.row) { break }
   }
 
-  InvalidRow { line: reader.line, problem }
+  Blamed { line: reader.line, is_csv: true }
 }
 
-// Returns the rows, unless the text isn't CSV or a cell holds a line break.
-fn one_line_rows(text: Str) -> List<List<Text>> {
-  rows = csv.rows(text, ',') catch _ { none }
-  if rows is some(found) and not found.any(row => has_line_break(row)) { return found }
+// `at` is the row's position among those that are filled.
+fn invalid_row(text: Str, at: Size, problem: Problem) -> InvalidRow {
+  var seen = 0
+  blamed = blame(text, row => {
+    if is_filled(row) { seen += 1 }
+    seen > at
+  })
 
-  // Reads the text again, to blame the first row that has either fault.
-  var reader = csv.reader(text, ',')
-  while reader.next() catch error { fail InvalidCsv { line: reader.line, error } } {
-    if has_line_break(reader.row) { break }
+  InvalidRow { line: blamed.line, problem }
+}
+
+// Returns the rows, unless the text isn't CSV or a cell holds a line break. Of those two faults,
+// the one in the earlier row is reported.
+fn one_line_rows(text: Str) -> List<List<Text>> {
+  rows = csv.rows(text, ',') catch error {
+    blamed = blame(text, has_line_break)
+    if blamed.is_csv { fail InvalidRow { line: blamed.line, problem: :line_break } }
+    fail InvalidCsv { line: blamed.line, error }
   }
 
-  fail InvalidRow { line: reader.line, problem: :line_break }
+  if rows.any(has_line_break) {
+    fail InvalidRow { line: blame(text, has_line_break).line, problem: :line_break }
+  }
+
+  rows
 }
 
 // Reads CSV that has the columns pillow, swe and flag.
@@ -205,13 +224,8 @@ pub fn parse(text: Str) -> Day {
     csv.rows(text, ',') returns table and has_each_flagged_pillow_as_bad(result, filled(table))
   }
 
-  // No line is hidden inside a cell of another line's row, even of one that's blank.
-  claim if succeeds {
-    csv.rows(text, ',') returns table and has_one_line_per_row(table)
-  }
-
-  // The text is refused only if it isn't CSV with a row on each line, or its header or a row is at
-  // fault.
+  // The text is accepted just when it's CSV, its header and rows are sound, and no line is hidden
+  // inside a cell of another line's row, even of one that's blank.
   claim succeeds
     == (csv.rows(text, ',') returns table
       and has_one_line_per_row(table)
