@@ -2,12 +2,7 @@
 import server/scenarios { CommandResult, run_command, start_command, write_file }
 import ./fitter { Fitter }
 
-// The weights fitted to this archive are 7000 for a and 3000 for b, and dead is set aside.
-const archive = "--archive testdata/gaps"
-
 fn with_tool(scene: fn()) { scenarios.run(main, autostart: false, files: [], scene) }
-
-fn run_day(rows: Str) -> CommandResult { run_command(archive, input: "pillow,swe,flag\n{rows}") }
 
 fn run_on(folder: Str, rows: Str, options: Str = "") -> CommandResult {
   run_command("--archive testdata/{folder} {options}", input: "pillow,swe,flag\n{rows}")
@@ -15,6 +10,14 @@ fn run_on(folder: Str, rows: Str, options: Str = "") -> CommandResult {
 
 fn refusal(exit_code: u8, message: Str) -> CommandResult {
   CommandResult { exit_code, stderr: "snow-course: {message}\n" }
+}
+
+// A day with no estimate prints just the table of pillows left out.
+fn no_estimate(left_out_table: Str) -> CommandResult {
+  CommandResult {
+    ..refusal(1, "there's no estimate, since no pillow that has weight has a good reading"),
+    stdout: left_out_table,
+  }
 }
 
 test "it prints the estimate, the shares and the pillows left out" with scenarios {
@@ -35,7 +38,7 @@ test "it prints the estimate, the shares and the pillows left out" with scenario
 
       """
 
-    expect run_day("new,1,\nb,200.5,ok\na,100,\ndead,999,\n") == CommandResult { stdout }
+    expect run_on("gaps", "new,1,\nb,200.5,ok\na,100,\ndead,999,\n") == CommandResult { stdout }
   })
 }
 
@@ -57,16 +60,15 @@ test "a bad pillow's weight goes to the other" with scenarios {
 
       """
 
-    expect run_command("{archive} day.csv") == CommandResult { stdout }
+    expect run_command("--archive testdata/gaps day.csv") == CommandResult { stdout }
   })
 }
 
 test "with no usable pillow, it gives the reasons and no estimate" with scenarios {
   with_tool(() => {
-    expect run_day("a,100,bad\ndead,5,\n") == CommandResult {
-      ..refusal(1, "there's no estimate, since no pillow that has weight has a good reading"),
-      stdout: "Left out  Reason\na         flagged bad\nb         missing\ndead      too few visits to fit\n",
-    }
+    expect run_on("gaps", "a,100,bad\ndead,5,\n") == no_estimate(
+      "Left out  Reason\na         flagged bad\nb         missing\ndead      too few visits to fit\n"
+    )
   })
 }
 
@@ -172,10 +174,7 @@ test "a pillow that's set aside gives no estimate, and is still missing or bad" 
       """
 
     rows = "Gin Flat,,\nOstrander,-99.9,bad\nDana,0,bad\nTenaya,300,\nWhite Wolf,280,\n"
-    expect run_on("three_new_pillows", rows) == CommandResult {
-      ..refusal(1, "there's no estimate, since no pillow that has weight has a good reading"),
-      stdout,
-    }
+    expect run_on("three_new_pillows", rows) == no_estimate(stdout)
   })
 }
 
@@ -473,10 +472,9 @@ test "a check leaves out the pillows that are excluded" with scenarios {
 test "with no estimate, a check changes nothing" with scenarios {
   with_tool(() => {
     rows = "Alpha,,\nBeta,-99.9,bad\nDana,90,\n"
-    expect run_on("two_winters", rows, "--check --without Beta --without Beta") == CommandResult {
-      ..refusal(1, "there's no estimate, since no pillow that has weight has a good reading"),
-      stdout: "Left out  Reason\nAlpha     missing\nBeta      excluded\nDana      not in the archive\n",
-    }
+    expect run_on("two_winters", rows, "--check --without Beta --without Beta") == no_estimate(
+      "Left out  Reason\nAlpha     missing\nBeta      excluded\nDana      not in the archive\n"
+    )
   })
 
   expect Fitter.fit_winters never called
@@ -609,10 +607,8 @@ test "a step is written as a reading is" with scenarios {
 
 test "with no estimate, a step changes nothing" with scenarios {
   with_tool(() => {
-    expect run_on("two_visits", "Alpha,,\nBeta,250,bad\n", "--round 1") == CommandResult {
-      ..refusal(1, "there's no estimate, since no pillow that has weight has a good reading"),
-      stdout: "Left out  Reason\nAlpha     missing\nBeta      flagged bad\n",
-    }
+    expect run_on("two_visits", "Alpha,,\nBeta,250,bad\n", "--round 1")
+      == no_estimate("Left out  Reason\nAlpha     missing\nBeta      flagged bad\n")
   })
 }
 
@@ -670,12 +666,12 @@ test "a check measures the rounded estimates against the course's own readings" 
 
 test "bad input exits with 2, and says where the fault is" with scenarios {
   with_tool(() => {
-    expect run_command("{archive} x") == refusal(2, "x: no such file or folder")
-    expect run_day("a,1,\na,2,\n")
+    expect run_command("--archive testdata/gaps x") == refusal(2, "x: no such file or folder")
+    expect run_on("gaps", "a,1,\na,2,\n")
       == refusal(2, "standard input: line 3: this pillow is listed twice")
 
     write_file("day.csv", [0xff])
-    expect run_command("{archive} day.csv") == refusal(2, "day.csv: it isn't UTF-8")
+    expect run_command("--archive testdata/gaps day.csv") == refusal(2, "day.csv: it isn't UTF-8")
     expect run_command("--archive testdata/no_pairs", input: "pillow,swe,flag\n") == refusal(
       2,
       "testdata/no_pairs: no .csv file has a visit with good readings of the course and a pillow",
@@ -692,7 +688,7 @@ test "a stray quote in the archive is blamed on its own line" with scenarios {
 
 test "a day's stray quote is found even if a later row's quote closes it" with scenarios {
   with_tool(() => {
-    expect run_day("a,1,\nb,\"2,\nc,3,\n\"Agnew, Upper\",4,\n") == refusal(
+    expect run_on("gaps", "a,1,\nb,\"2,\nc,3,\n\"Agnew, Upper\",4,\n") == refusal(
       2,
       "standard input: in the row that begins on line 3, there's text after a cell's closing quote, on line 5 (a quote inside a quoted cell has to be doubled)",
     )
@@ -709,7 +705,7 @@ test "ditto marks in the archive don't swallow a visit" with scenarios {
 test "ditto marks in the day's readings don't swallow a pillow" with scenarios {
   with_tool(() => {
     write_file("day.csv", "pillow,swe,flag,notes\na,100,,\"\nb,200,,\"\n")
-    expect run_command("{archive} day.csv")
+    expect run_command("--archive testdata/gaps day.csv")
       == refusal(2, "day.csv: line 2: a cell holds a line break")
   })
 }
@@ -794,10 +790,8 @@ test "a file may have just a header, and one that's ignored may be empty" with s
 test "a day whose readings are empty has every pillow missing" with scenarios {
   input = each("", "\n,,\n")
   with_tool(() => {
-    expect run_command("--archive testdata/two_visits", input) == CommandResult {
-      ..refusal(1, "there's no estimate, since no pillow that has weight has a good reading"),
-      stdout: "Left out  Reason\nAlpha     missing\nBeta      missing\n",
-    }
+    expect run_command("--archive testdata/two_visits", input)
+      == no_estimate("Left out  Reason\nAlpha     missing\nBeta      missing\n")
   })
 }
 
@@ -842,7 +836,7 @@ test "a space outside a note's quotes is refused" with scenarios {
 test "refused weights exit with 3, and nothing is printed" with scenarios {
   Fitter.fit.answer_next(:malformed)
   with_tool(() => {
-    expect run_day("a,1,\n") == refusal(
+    expect run_on("gaps", "a,1,\n") == refusal(
       3,
       "the Python module didn't give a valid fit, with one weight for each pillow, none negative, a total of 10,000 and a possible count of visits",
     )
@@ -851,12 +845,12 @@ test "refused weights exit with 3, and nothing is printed" with scenarios {
 
 test "lost output exits with 4, whatever was being printed" with scenarios {
   arguments = each(
-    "{archive} day.csv",
-    "{archive} day.csv --check",
-    "{archive} no_estimate.csv",
+    "--archive testdata/gaps day.csv",
+    "--archive testdata/gaps day.csv --check",
+    "--archive testdata/gaps no_estimate.csv",
     "--help",
     "-h",
-    "{archive} day.csv --help",
+    "--archive testdata/gaps day.csv --help",
   )
   with_tool(() => {
     write_file("day.csv", "pillow,swe,flag\na,1,\n")
