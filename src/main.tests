@@ -1,198 +1,25 @@
-// These tests run the real main, and the real Python module on the archives in testdata/.
+// Helpers for the tests in end_to_end/, which has a file for each subject. Those run the real main,
+// and the real Python module on the archives in testdata/.
 import server/scenarios { CommandResult, run_command, start_command, write_file }
 import ./fitter { Fitter }
 
-fn with_tool(scene: fn()) { scenarios.run(main, autostart: false, files: [], scene) }
+pub fn with_tool(scene: fn()) { scenarios.run(main, autostart: false, files: [], scene) }
 
-fn run_on(folder: Str, rows: Str, options: Str = "") -> CommandResult {
+// Runs on the archive in testdata/FOLDER, with these rows of the day's readings on standard input.
+pub fn run_on(folder: Str, rows: Str, options: Str = "") -> CommandResult {
   run_command("--archive testdata/{folder} {options}", input: "pillow,swe,flag\n{rows}")
 }
 
-fn refusal(exit_code: u8, message: Str) -> CommandResult {
+pub fn refusal(exit_code: u8, message: Str) -> CommandResult {
   CommandResult { exit_code, stderr: "snow-course: {message}\n" }
 }
 
 // A day with no estimate prints just the table of pillows left out.
-fn no_estimate(left_out_table: Str) -> CommandResult {
+pub fn no_estimate(left_out_table: Str) -> CommandResult {
   CommandResult {
     ..refusal(1, "there's no estimate, since no pillow that has weight has a good reading"),
     stdout: left_out_table,
   }
-}
-
-test "it prints the estimate, the shares and the pillows left out" with scenarios {
-  with_tool(() => {
-    stdout = """
-      Estimate: 130.15
-
-      Pillow  Reading  Weight  Share
-      a        100.00    7000   7000
-      b        200.50    3000   3000
-
-      Left out  Reason
-      dead      too few visits to fit
-      new       not in the archive
-
-      Weights and shares are in parts per 10,000.
-      Fitted on 2 of 5 visits.
-
-      """
-
-    expect run_on("gaps", "new,1,\nb,200.5,ok\na,100,\ndead,999,\n") == CommandResult { stdout }
-  })
-}
-
-test "a bad pillow's weight goes to the other" with scenarios {
-  with_tool(() => {
-    write_file("day.csv", "pillow,swe,flag\na,100,bad\nb,200.5,\n")
-    stdout = """
-      Estimate: 200.50
-
-      Pillow  Reading  Weight  Share
-      b        200.50    3000  10000
-
-      Left out  Reason
-      a         flagged bad
-      dead      missing
-
-      Weights and shares are in parts per 10,000.
-      Fitted on 2 of 5 visits.
-
-      """
-
-    expect run_command("--archive testdata/gaps day.csv") == CommandResult { stdout }
-  })
-}
-
-test "with no usable pillow, it gives the reasons and no estimate" with scenarios {
-  with_tool(() => {
-    expect run_on("gaps", "a,100,bad\ndead,5,\n") == no_estimate(
-      "Left out  Reason\na         flagged bad\nb         missing\ndead      too few visits to fit\n"
-    )
-  })
-}
-
-test "a pillow that's new at the last visit doesn't cost the others their record" with scenarios {
-  with_tool(() => {
-    stdout = """
-      Estimate: 200.00
-
-      Pillow     Reading  Weight  Share
-      Gin Flat    180.00    7500   7500
-      Ostrander   260.00    2500   2500
-
-      Left out  Reason
-      Tenaya    too few visits to fit
-      Dana      not in the archive
-
-      Weights and shares are in parts per 10,000.
-      Fitted on 5 of 5 visits.
-
-      """
-
-    rows = "Gin Flat,180,\nOstrander,260,ok\nTenaya,300,\nDana,90,\n"
-    expect run_on("new_pillow", rows) == CommandResult { stdout }
-  })
-}
-
-test "a pillow is kept if it leaves half of the longest record" with scenarios {
-  with_tool(() => {
-    stdout = """
-      Estimate: 120.00
-
-      Pillow  Reading  Weight  Share
-      Alpha    100.00    6000   6000
-      Beta     150.00    4000   4000
-
-      Left out  Reason
-      Gamma     too few visits to fit
-
-      Weights and shares are in parts per 10,000.
-      Fitted on 3 of 7 visits.
-
-      """
-
-    rows = "Alpha,100,\nBeta,150,\nGamma,500,\n"
-    expect run_on("half_record", rows) == CommandResult { stdout }
-  })
-}
-
-test "a pillow is kept if it leaves ten visits, but not nine" with scenarios {
-  with_tool(() => {
-    stdout = """
-      Estimate: 130.00
-
-      Pillow  Reading  Weight  Share
-      Alpha    100.00    7000   7000
-      Beta     200.00    3000   3000
-
-      Left out  Reason
-      Gamma     too few visits to fit
-
-      Weights and shares are in parts per 10,000.
-      Fitted on 10 of 24 visits.
-
-      """
-
-    rows = "Alpha,100,\nBeta,200,\nGamma,50,\n"
-    expect run_on("ten_visits", rows) == CommandResult { stdout }
-  })
-}
-
-test "the first name wins a tie of records, and a later pillow can still be kept" with scenarios {
-  with_tool(() => {
-    stdout = """
-      Estimate: 70.50
-
-      Pillow  Reading  Weight  Share
-      Alpha     60.00    5000   5000
-      Gamma     81.00    5000   5000
-
-      Left out  Reason
-      Beta      too few visits to fit
-
-      Weights and shares are in parts per 10,000.
-      Fitted on 1 of 4 visits.
-
-      """
-
-    rows = "Alpha,60,\nBeta,500,\nGamma,81,\n"
-    expect run_on("tied_records", rows) == CommandResult { stdout }
-  })
-}
-
-test "a pillow that's set aside gives no estimate, and is still missing or bad" with scenarios {
-  with_tool(() => {
-    stdout = """
-      Left out    Reason
-      Dana        flagged bad
-      Gin Flat    missing
-      Ostrander   flagged bad
-      Tenaya      too few visits to fit
-      White Wolf  too few visits to fit
-
-      """
-
-    rows = "Gin Flat,,\nOstrander,-99.9,bad\nDana,0,bad\nTenaya,300,\nWhite Wolf,280,\n"
-    expect run_on("three_new_pillows", rows) == no_estimate(stdout)
-  })
-}
-
-test "a misspelled name in the day's readings is refused" with scenarios {
-  cells = each("180,", "180,ok", ",", "-99.9,bad")
-  with_tool(() => {
-    expect run_on("two_pillows", "Gin flat,{cells}\nOstrander,260,\n") == refusal(
-      2,
-      `the day's "Gin flat" and the archive's "Gin Flat" differ only in spaces or capitals`,
-    )
-  })
-}
-
-test "an archive that spells a pillow in two ways is refused" with scenarios {
-  with_tool(() => {
-    expect run_on("respelled", "Gin Flat,180,\nOstrander,260,\n")
-      == refusal(2, `the archive's "Gin Flat" and "GinFlat" differ only in spaces or capitals`)
-  })
 }
 
 test "a retired pillow and a column of notes can be excluded" with scenarios {
@@ -664,7 +491,7 @@ test "a check measures the rounded estimates against the course's own readings" 
   })
 }
 
-test "bad input exits with 2, and says where the fault is" with scenarios {
+test "a bad day exits with 2, and says where the fault is" with scenarios {
   with_tool(() => {
     expect run_command("--archive testdata/gaps x") == refusal(2, "x: no such file or folder")
     expect run_on("gaps", "a,1,\na,2,\n")
@@ -672,10 +499,6 @@ test "bad input exits with 2, and says where the fault is" with scenarios {
 
     write_file("day.csv", [0xff])
     expect run_command("--archive testdata/gaps day.csv") == refusal(2, "day.csv: it isn't UTF-8")
-    expect run_command("--archive testdata/no_pairs", input: "pillow,swe,flag\n") == refusal(
-      2,
-      "testdata/no_pairs: no .csv file has a visit with good readings of the course and a pillow",
-    )
   })
 }
 
@@ -1041,5 +864,14 @@ test "options_with_values has just the options that the help shows with a value"
     }
 
     expect shown == command_line.options_with_values
+  })
+}
+
+test "an archive with nothing to fit on exits with 2" with scenarios {
+  with_tool(() => {
+    expect run_on("no_pairs", "") == refusal(
+      2,
+      "testdata/no_pairs: no .csv file has a visit with good readings of the course and a pillow",
+    )
   })
 }
