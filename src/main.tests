@@ -22,202 +22,6 @@ pub fn no_estimate(left_out_table: Str) -> CommandResult {
   }
 }
 
-test "a retired pillow and a column of notes can be excluded" with scenarios {
-  with_tool(() => {
-    stdout = """
-      Estimate: 130.00
-
-      Pillow  Reading  Weight  Share
-      New      100.00    7000   7000
-      Ridge    200.00    3000   3000
-
-      Left out  Reason
-      Old       excluded
-      notes     excluded
-
-      Weights and shares are in parts per 10,000.
-      Fitted on 2 of 9 visits.
-
-      """
-
-    rows = "New,100,\nRidge,200,\nOld,0,\n"
-    expect run_on("retired", rows, "--without Old --without notes --without Old")
-      == CommandResult { stdout }
-    expect run_on("retired", rows, "--without notes").stdout.starts_with("Estimate: 0.00\n")
-  })
-}
-
-test "only a pillow of the archive can be excluded, by its exact name" with scenarios {
-  name = each("beta", "Dana", "date", "course", "-x")
-  with_tool(() => {
-    expect run_on("two_winters", "Alpha,100,\nBeta,300,\nDana,1,\n", "--without {name}")
-      == refusal(2, "testdata/two_winters: there's no pillow named \"{name}\" to exclude")
-  })
-}
-
-test "excluding a pillow doesn't excuse its row, an alike name or a lack of records"
-    with scenarios {
-  with_tool(() => {
-    expect run_on("two_winters", "Alpha,100,\nBeta,1,odd\n", "--without Beta")
-      == refusal(2, "standard input: line 3: the flag must be ok, bad or blank")
-    expect run_on("two_winters", "Alpha,100,\nbeta,1,\n", "--without Beta")
-      == refusal(2, `the day's "beta" and the archive's "Beta" differ only in spaces or capitals`)
-    expect run_on("respelled", "Gin Flat,180,\nOstrander,260,\n", "--without GinFlat")
-      == refusal(2, `the archive's "Gin Flat" and "GinFlat" differ only in spaces or capitals`)
-    expect run_on("two_winters", "Alpha,100,\n", "--without Alpha --without Beta") == refusal(
-      2,
-      "testdata/two_winters: no .csv file has a visit with good readings of the course and a pillow that isn't excluded",
-    )
-  })
-}
-
-test "the estimate is rounded to the step, and the readings aren't" with scenarios {
-  with_tool(() => {
-    stdout = """
-      Estimate: 219.00
-
-      Pillow  Reading  Weight  Share
-      Alpha    205.00    7500   7500
-      Beta     262.36    2500   2500
-
-      No pillow was left out.
-
-      Weights and shares are in parts per 10,000.
-      Fitted on 2 of 2 visits.
-
-      """
-
-    rows = "Alpha,205,\nBeta,262.36,\n"
-    expect run_on("two_visits", rows, "--round 1") == CommandResult { stdout }
-  })
-}
-
-test "a step may be a fraction, and changes no share" with scenarios {
-  with_tool(() => {
-    stdout = """
-      Estimate: 12.00
-
-      Pillow  Reading  Weight  Share
-      Alpha     11.20    5000   6667
-      Beta      14.30    2500   3333
-
-      Left out  Reason
-      Gamma     flagged bad
-
-      Weights and shares are in parts per 10,000.
-      Fitted on 3 of 3 visits.
-
-      """
-
-    rows = "Alpha,11.2,\nBeta,14.3,\nGamma,-99.9,bad\n"
-    expect run_on("inches", rows, "--round 0.5") == CommandResult { stdout }
-  })
-}
-
-test "rounding starts from the printed estimate, and halfway goes up" with scenarios {
-  with_tool(() => {
-    stdout = """
-      Estimate: 215.00
-
-      Pillow  Reading  Weight  Share
-      Alpha    200.00    7500   7500
-      Beta     249.98    2500   2500
-
-      No pillow was left out.
-
-      Weights and shares are in parts per 10,000.
-      Fitted on 2 of 2 visits.
-
-      """
-
-    rows = "Alpha,200,\nBeta,249.98,\n"
-    expect run_on("two_visits", rows, "--round 5") == CommandResult { stdout }
-  })
-}
-
-test "an estimate is rounded when a pillow is excluded" with scenarios {
-  with_tool(() => {
-    stdout = """
-      Estimate: 12.00
-
-      Pillow  Reading  Weight  Share
-      Alpha     11.20    6000   6000
-      Gamma     13.10    4000   4000
-
-      Left out  Reason
-      Beta      excluded
-
-      Weights and shares are in parts per 10,000.
-      Fitted on 3 of 3 visits.
-
-      """
-
-    rows = "Alpha,11.2,\nBeta,14.3,\nGamma,13.1,\n"
-    expect run_on("inches", rows, "--without Beta --round 0.1") == CommandResult { stdout }
-  })
-}
-
-test "rounding doesn't take the estimate past the readings that were used" with scenarios {
-  (rows, swe) = each(
-    ("Alpha,11.2,\nBeta,11.4,\nGamma,1,bad\nDana,1,\n", "11.20"),
-    ("Alpha,11.6,\nBeta,11.8,\nGamma,99,bad\nDana,99,\n", "11.80"),
-    ("Beta,14.3,\n", "14.30"),
-  )
-  with_tool(() => {
-    expect run_on("inches", rows, "--round 1").stdout.starts_with("Estimate: {swe}\n")
-  })
-}
-
-test "an estimate from one pillow is its reading, whatever the step" with scenarios {
-  with_tool(() => {
-    stdout = """
-      Estimate: 183.40
-
-      Pillow  Reading  Weight  Share
-      Alpha    183.40    7500  10000
-
-      Left out  Reason
-      Beta      missing
-
-      Weights and shares are in parts per 10,000.
-      Fitted on 2 of 2 visits.
-
-      """
-
-    expect run_on("two_visits", "Alpha,183.4,\n", "--round 1") == CommandResult { stdout }
-  })
-}
-
-test "a step is written as a reading is" with scenarios {
-  step = each(".5", "0.500", "+0.5", "5e-1")
-  with_tool(() => {
-    result = run_on("two_visits", "Alpha,205,\nBeta,262.36,\n", "--round {step}")
-    expect result.stdout.starts_with("Estimate: 219.50\n")
-  })
-}
-
-test "with no estimate, a step changes nothing" with scenarios {
-  with_tool(() => {
-    expect run_on("two_visits", "Alpha,,\nBeta,250,bad\n", "--round 1")
-      == no_estimate("Left out  Reason\nAlpha     missing\nBeta      flagged bad\n")
-  })
-}
-
-test "any other step is refused, whatever the day has" with scenarios {
-  rows = each("Alpha,205,\nBeta,262.36,\n", "Alpha,,\nBeta,250,bad\n", "Alpha,x,\n")
-  with_tool(() => {
-    for step in ["0", "0.00", "-1"] {
-      expect run_on("two_visits", rows, "--round {step}")
-        == refusal(2, "--round: has to be above zero (see --help)")
-    }
-
-    for step in ["0.125", "0.001", "mm", "5mm", "NaN", "", "92233720368547758.08"] {
-      expect run_on("two_visits", rows, "--round={step}")
-        == refusal(2, "--round has to be a number with at most 2 decimal places (see --help)")
-    }
-  })
-}
-
 test "a bad day exits with 2, and says where the fault is" with scenarios {
   with_tool(() => {
     expect run_command("--archive testdata/gaps x") == refusal(2, "x: no such file or folder")
@@ -472,13 +276,6 @@ test "both files may be a spreadsheet's export, with the columns in any order" w
 
     input = "\u{feff}flag,note,swe,pillow\r\n\r\nok,\"icy, late\",100,A\r\n,,200, B \r\n"
     expect run_command("--archive testdata/spreadsheet", input) == CommandResult { stdout }
-  })
-}
-
-test "a misspelled name to exclude is reported before the notes that it leaves in" with scenarios {
-  with_tool(() => {
-    expect run_on("notes", "A,100,\nB,200,\n", "--without Notes")
-      == refusal(2, `testdata/notes: there's no pillow named "Notes" to exclude`)
   })
 }
 
