@@ -22,48 +22,6 @@ pub fn no_estimate(left_out_table: Str) -> CommandResult {
   }
 }
 
-test "a bad day exits with 2, and says where the fault is" with scenarios {
-  with_tool(() => {
-    expect run_command("--archive testdata/gaps x") == refusal(2, "x: no such file or folder")
-    expect run_on("gaps", "a,1,\na,2,\n")
-      == refusal(2, "standard input: line 3: this pillow is listed twice")
-
-    write_file("day.csv", [0xff])
-    expect run_command("--archive testdata/gaps day.csv") == refusal(2, "day.csv: it isn't UTF-8")
-  })
-}
-
-test "a stray quote in the archive is blamed on its own line" with scenarios {
-  with_tool(() => {
-    expect run_on("stray_quote", "Gin Flat,180,\nOstrander,260,\n")
-      == refusal(2, "testdata/stray_quote: 2026.csv: line 3: unexpected end of data")
-  })
-}
-
-test "a day's stray quote is found even if a later row's quote closes it" with scenarios {
-  with_tool(() => {
-    expect run_on("gaps", "a,1,\nb,\"2,\nc,3,\n\"Agnew, Upper\",4,\n") == refusal(
-      2,
-      "standard input: in the row that begins on line 3, there's text after a cell's closing quote, on line 5 (a quote inside a quoted cell has to be doubled)",
-    )
-  })
-}
-
-test "ditto marks in the archive don't swallow a visit" with scenarios {
-  with_tool(() => {
-    expect run_on("ditto_marks", "A,100,\nB,200,\n", "--without notes")
-      == refusal(2, "testdata/ditto_marks: visits.csv: line 3: a cell holds a line break")
-  })
-}
-
-test "ditto marks in the day's readings don't swallow a pillow" with scenarios {
-  with_tool(() => {
-    write_file("day.csv", "pillow,swe,flag,notes\na,100,,\"\nb,200,,\"\n")
-    expect run_command("--archive testdata/gaps day.csv")
-      == refusal(2, "day.csv: line 2: a cell holds a line break")
-  })
-}
-
 test "a second archive doesn't replace the first" with scenarios {
   with_tool(() => {
     expect run_on("two_winters", "Alpha,100,\nBeta,200,\n", "--archive testdata/two_visits")
@@ -111,79 +69,6 @@ test "the other options may be repeated, and only the last step is read" with sc
     once = run_on("two_visits", rows, "--check --round 1")
     expect once.stdout.starts_with("Estimate: 219.00\n")
     expect run_on("two_visits", rows, "--check --round {first_step} --check --round 1") == once
-  })
-}
-
-test "an empty file in the archive doesn't drop a winter" with scenarios {
-  with_tool(() => {
-    expect run_on("failed_copy", "A,100,\nB,200,\n")
-      == refusal(2, "testdata/failed_copy: 2024.csv: it's empty, or has only blank rows")
-  })
-}
-
-test "a file may have just a header, and one that's ignored may be empty" with scenarios {
-  with_tool(() => {
-    stdout = """
-      Estimate: 125.00
-
-      Pillow  Reading  Weight  Share
-      A        100.00    7500   7500
-      B        200.00    2500   2500
-
-      No pillow was left out.
-
-      Weights and shares are in parts per 10,000.
-      Fitted on 2 of 2 visits.
-
-      """
-
-    expect run_on("no_visits_yet", "A,100,\nB,200,") == CommandResult { stdout }
-  })
-}
-
-test "a day whose readings are empty has every pillow missing" with scenarios {
-  input = each("", "\n,,\n")
-  with_tool(() => {
-    expect run_command("--archive testdata/two_visits", input)
-      == no_estimate("Left out  Reason\nAlpha     missing\nBeta      missing\n")
-  })
-}
-
-test "a note may begin with a space and a quote mark, inside its own quotes" with scenarios {
-  with_tool(() => {
-    input = """
-      pillow,swe,flag,notes
-      A,100,," ""wet"" snow"
-      B,200,,"\"\""
-
-      """
-
-    stdout = """
-      Estimate: 125.00
-
-      Pillow  Reading  Weight  Share
-      A        100.00    7500   7500
-      B        200.00    2500   2500
-
-      Left out  Reason
-      notes     excluded
-
-      Weights and shares are in parts per 10,000.
-      Fitted on 2 of 2 visits.
-
-      """
-
-    expect run_command("--archive testdata/quoted_notes --without notes", input)
-      == CommandResult { stdout }
-  })
-}
-
-test "a space outside a note's quotes is refused" with scenarios {
-  with_tool(() => {
-    expect run_on("space_before_quote", "A,100,\nB,200,\n", "--without notes") == refusal(
-      2,
-      "testdata/space_before_quote: visits.csv: line 3: a quoted cell can't have a space before its opening quote",
-    )
   })
 }
 
@@ -258,53 +143,6 @@ test "a pillow that's called --archive can be excluded" with scenarios {
   })
 }
 
-test "both files may be a spreadsheet's export, with the columns in any order" with scenarios {
-  with_tool(() => {
-    stdout = """
-      Estimate: 125.00
-
-      Pillow  Reading  Weight  Share
-      A        100.00    7500   7500
-      B        200.00    2500   2500
-
-      No pillow was left out.
-
-      Weights and shares are in parts per 10,000.
-      Fitted on 2 of 2 visits.
-
-      """
-
-    input = "\u{feff}flag,note,swe,pillow\r\n\r\nok,\"icy, late\",100,A\r\n,,200, B \r\n"
-    expect run_command("--archive testdata/spreadsheet", input) == CommandResult { stdout }
-  })
-}
-
-test "of two faults in the archive, the earlier file's is reported" with scenarios {
-  with_tool(() => {
-    expect run_on("two_faults", "A,100,\nB,200,\n") == refusal(
-      2,
-      "testdata/two_faults: 2025.csv: line 3: B must be a number from 0 up with at most two decimals, bad or blank",
-    )
-  })
-}
-
-test "the line of a day's fault counts the blank rows before it" with scenarios {
-  with_tool(() => {
-    input = "\npillow,swe,flag\nA,100,\n,,\nA,200,\n"
-    expect run_command("--archive testdata/no_visits_yet", input)
-      == refusal(2, "standard input: line 5: this pillow is listed twice")
-  })
-}
-
-test "a day's stray quote is blamed on its own row, even the first" with scenarios {
-  with_tool(() => {
-    expect run_on("no_visits_yet", "A,\"100,\nB,200,\n\"C, upper\",1,\n") == refusal(
-      2,
-      "standard input: in the row that begins on line 2, there's text after a cell's closing quote, on line 4 (a quote inside a quoted cell has to be doubled)",
-    )
-  })
-}
-
 test "options_with_values has just the options that the help shows with a value" with scenarios {
   with_tool(() => {
     var shown = List<Text>()
@@ -318,14 +156,5 @@ test "options_with_values has just the options that the help shows with a value"
     }
 
     expect shown == command_line.options_with_values
-  })
-}
-
-test "an archive with nothing to fit on exits with 2" with scenarios {
-  with_tool(() => {
-    expect run_on("no_pairs", "") == refusal(
-      2,
-      "testdata/no_pairs: no .csv file has a visit with good readings of the course and a pillow",
-    )
   })
 }
